@@ -1,0 +1,43 @@
+// Hair is heavy. This weighs what's left of it, and says how far that tips its owner.
+import ./hair { Lock, Puff }
+
+pub const max_degrees = 24
+pub type Degrees = Int where -max_degrees <= it <= max_degrees
+
+// A negative `left` is to his right, and a negative `forward` is back onto his heels.
+pub data Lean { left: Degrees, forward: Degrees }
+
+// The pull that tips him half as far as he can go.
+const half_tipping_pull = 3_000_000
+
+pub fn lean_under(locks: [Lock]) -> Lean {
+  claim if locks.is_empty() { result == Lean { left: 0, forward: 0 } }
+
+  // If all of the hair is on one side, he leans that way.
+  claim if is_all(locks, puff => puff.at.left > 0) { result.left > 0 }
+  claim if is_all(locks, puff => puff.at.left < 0) { result.left < 0 }
+  claim if is_all(locks, puff => puff.at.forward > 0) { result.forward > 0 }
+  claim if is_all(locks, puff => puff.at.forward < 0) { result.forward < 0 }
+
+  puffs = locks.flat_map(lock => lock.puffs)
+  Lean {
+    left: tilt(puffs.sum(puff => weight(puff) * puff.at.left)),
+    forward: tilt(puffs.sum(puff => weight(puff) * puff.at.forward)),
+  }
+}
+
+// Whether there's any hair, and every puff of it passes the test.
+spec fn is_all(locks: [Lock], passes: fn(Puff) -> Bool) -> Bool {
+  puffs = locks.flat_map(lock => lock.puffs)
+  puffs.size > 0 and every puff in puffs { passes(puff) }
+}
+
+// A puff weighs as much as it covers, so that hair is as heavy as it looks.
+fn weight(puff: Puff) -> Int { puff.radius * puff.radius }
+
+// The first few locks count for the most, and no amount of hair quite knocks him over.
+fn tilt(pull: Int) -> Degrees {
+  claim result.sign() == pull.sign()
+
+  pull.sign() * (max_degrees * pull.abs()).ceil_div(pull.abs() + half_tipping_pull)
+}
