@@ -1,0 +1,16 @@
+test "every style and physique turns up in the first hundred seeds" {
+  customers = List.filled_by(100, seed => walk_in(seed))
+  expect Style.all.all(style => customers.any(customer => customer.style == style))
+  expect Physique.all.all(shape => customers.any(customer => customer.looks.physique == shape))
+}
+
+test "his hair stands out from his shirt and his hat" (seed: Int) {
+  colours = walk_in(seed).looks.colours
+  expect colours.hair != colours.shirt and colours.hair != colours.hat
+}
+
+test "late in the haircut he's well off balance, and at the end he stands straight" (seed: Int) {
+  lean = visit(seed, each(30, 40, 50)).lean
+  expect max(lean.left.abs(), lean.forward.abs()) >= 12
+  expect visit(seed, 60).lean == Lean { left: 0, forward: 0 }
+}
