@@ -1,0 +1,45 @@
+// A rectangle of pixels, and its PPM file.
+import shading { Rgb, rgb }
+
+pub type Length = Int where 1 <= it <= 65_535
+pub type Pixel = [u8; 3]
+
+pub type Picture { pub readonly width: Length, pub readonly height: Length, pixels: List<Pixel> }
+  where pixels.size == width * height
+
+// Colours are mixed just as they're written in the file, with no gamma.
+pub fn colour(hex: u32) -> Rgb {
+  rgb(F32(hex >> 16), F32((hex >> 8) & 255), F32(hex & 255)) / 255
+}
+
+pub fn to_pixel(shade: Rgb) -> Pixel { [to_byte(shade.r), to_byte(shade.g), to_byte(shade.b)] }
+
+fn to_byte(level: F32) -> u8 { u8((level * 255 + 0.5).to_int_clamped(0, 255)) }
+
+pub fn Picture.new(width: Length, height: Length, background: Rgb) -> Picture {
+  Picture { width, height, pixels: List.filled(width * height, to_pixel(background)) }
+}
+
+pub fn Picture.at(self, x: Int, y: Int) -> Pixel {
+  require 0 <= x < @width, 0 <= y < @height
+
+  @pixels[y * @width + x]
+}
+
+pub fn Picture.set(edit self, x: Int, y: Int, shade: Rgb) {
+  require 0 <= x < @width, 0 <= y < @height
+
+  @pixels[y * @width + x] = to_pixel(shade)
+}
+
+// Rubs some colour into a pixel, from none at a `strength` of 0 to all of it at 1.
+pub fn Picture.rub(edit self, x: Int, y: Int, shade: Rgb, strength: F32) {
+  [r, g, b] = @at(x, y)
+  @set(x, y, (rgb(F32(r), F32(g), F32(b)) / 255).mix(shade, strength))
+}
+
+pub fn Picture.ppm(self) -> List<u8> {
+  var file = "P6\n{@width} {@height}\n255\n".into_bytes()
+  for pixel in @pixels { file.extend(pixel) }
+  file
+}
