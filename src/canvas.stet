@@ -12,6 +12,7 @@ pub const ground = 98
 pub type Ink =
   | hair
   | skin
+  | nose
   | stubble
   | shirt
   | trousers

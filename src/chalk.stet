@@ -64,6 +64,7 @@ fn stick_for(ink: Ink, colours: Colours, column: Int, row: Int) -> Rgb {
   match ink {
     :hair => colour(colours.hair)
     :skin => colour(colours.skin)
+    :nose => colour(colours.skin).mix(colour(0xe8626a), 0.45)
     :stubble => {
       is_bristle = column % 2 == 0 and (row + column / 2) % 2 == 0
       if is_bristle { colour(colours.hair) * 0.55 } else { colour(colours.skin).mix(white, 0.2) }

@@ -1,0 +1,70 @@
+// Where a body's parts are at one instant.
+import arrays
+import shading { Vec3, vec3 }
+import ./balance { Lean }
+import ./customer { Physique }
+import ./face { Face }
+import ./hair { Side }
+import ./space { Place, Turn, origin, tip }
+
+// `at` is under the lowest part of the shoe. `toes_up` is in degrees, and is negative on tiptoe.
+pub data Foot { at: Vec3, toes_up: F32 = 0 }
+
+// Feet and hands are listed as `Side` is, left first. They, and `head`, are relative to the ground.
+pub data Pose {
+  physique: Physique,
+  hips: Place,
+  head: Turn,
+  feet: [Foot; 2],
+  hands: [Vec3; 2],
+  face: Face = Face {},
+  flop: Vec3 = origin,  // how far the hair's ends have swung, in the head's own directions
+}
+
+// Which way the hair pulls him, as a fraction of the most that it could.
+pub fn pull_of(lean: Lean) -> Vec3 {
+  vec3(F32(lean.left), 0, F32(lean.forward)) / F32(balance.max_degrees)
+}
+
+// Stands with his hands at his sides. The pull bends his back, and bends his neck further.
+pub fn standing(physique: Physique, pull: Vec3) -> Pose {
+  var pose = Pose {
+    physique,
+    hips: Place {
+      turn: tip(pull.x * 17, pull.z * 20),
+      at: vec3(pull.x * 2, physique.legs - pull.length() * 1.2, pull.z * 2.5),
+    },
+    head: tip(pull.x * 27, pull.z * 22),
+    feet: arrays.map([Side.left, Side.right], side => Foot {
+      at: vec3(F32(side.sign) * (hip_width(physique) + 1 + pull.x.abs() * 1.5), 0, 0),
+      toes_up: -pull.z * 45,
+    }),
+    hands: [origin, origin],
+  }
+
+  for side in Side.all { pose.reach(side, vec3(3, -12, 2)) }
+  pose
+}
+
+fn hip_width(physique: Physique) -> F32 { 1.2 + physique.belly * 0.33 }
+
+pub fn Pose.hip(self, side: Side) -> Vec3 {
+  @hips.transform_point(vec3(F32(side.sign) * hip_width(@physique), 0, 0))
+}
+
+pub fn Pose.shoulder(self, side: Side) -> Vec3 {
+  @hips.transform_point(vec3(F32(side.sign) * (@physique.chest * 0.9 + 0.6), @physique.back - 3, 0))
+}
+
+// The middle of the head.
+pub fn Pose.skull(self) -> Place {
+  neck = @hips.transform_point(vec3(0, @physique.back, 0))
+  Place { turn: @head, at: neck + @head.rotate(vec3(0, 9, 0.5)) }
+}
+
+// Puts a hand at `offset` from its shoulder, where x is outward, and clear of the belly.
+pub fn Pose.reach(edit self, side: Side, offset: Vec3) {
+  clearance = max(@physique.belly - @physique.chest, 0)
+  outward = F32(side.sign) * (offset.x + clearance)
+  @hands[Int(side)] = @shoulder(side) + @hips.turn.rotate(vec3(outward, offset.y, offset.z))
+}
