@@ -1,0 +1,38 @@
+// Ways to measure a frame, for the other tests.
+import ./canvas { Canvas, Ink }
+
+pub data Dot { column: Int, row: Int, ink: Ink, depth: F32 }
+
+pub fn dots(frame: Canvas) -> List<Dot> {
+  var found = List<Dot>()
+  for row in 0..canvas.height {
+    for column in 0..canvas.width {
+      if frame.at(column, row) is some(dab) {
+        found.push(Dot { column, row, ink: dab.ink, depth: dab.depth })
+      }
+    }
+  }
+
+  found
+}
+
+pub fn dots_of(frame: Canvas, ink: Ink) -> List<Dot> { dots(frame).filter(dot => dot.ink == ink) }
+
+pub fn mean_column(dots: [Dot]) -> F64 { F64(dots.sum(dot => dot.column)) / F64(dots.size) }
+
+pub fn mean_row(dots: [Dot]) -> F64 { F64(dots.sum(dot => dot.row)) / F64(dots.size) }
+
+pub fn mean_depth(dots: [Dot]) -> F64 { dots.sum(dot => F64(dot.depth)) / F64(dots.size) }
+
+// How many pixels have different inks.
+pub fn difference(a: Canvas, b: Canvas, flip_b: Bool = false) -> Int {
+  var count = 0
+  for row in 0..canvas.height {
+    for column in 0..canvas.width {
+      other = if flip_b { canvas.width - 1 - column } else { column }
+      if a.at(column, row)?.ink != b.at(other, row)?.ink { count += 1 }
+    }
+  }
+
+  count
+}

@@ -1,0 +1,80 @@
+import ./canvas { Ink }
+import ./frames { Dot, difference, dots_of, mean_column, mean_depth }
+import ./hair { Seconds }
+
+fn cycle(victim: Victim, gait: Gait, facing: Facing) -> List<Canvas> {
+  List.filled_by(12, i => draw(victim, gait, facing, F32(i) / 12))
+}
+
+fn seen(cycle: [Canvas], ink: Ink) -> List<Dot> { cycle.flat_map(frame => dots_of(frame, ink)) }
+
+fn landmarks(pose: Pose) -> List<Vec3> {
+  nose = pose.skull().transform_point(vec3(0, 0, 10))
+  [pose.hip(:left), nose, pose.flop, pose.hands[0], pose.hands[1], pose.feet[0].at, pose.feet[1].at]
+}
+
+test "nothing jumps anywhere in the cycle, even where it starts again" (seed: Int, cut: Seconds) {
+  victim = customer.visit(seed, cut)
+  gait = each(Gait.all)
+  for i in 0..600 {
+    next = landmarks(stagger(victim, gait, F32((i + 1) % 600) / 600))
+    for j, point in landmarks(stagger(victim, gait, F32(i) / 600)) {
+      expect (point - next[j]).length() < 0.3
+    }
+  }
+}
+
+test "a planted foot slides back by whole pixels, the same each frame" (seed: Int, cut: Seconds) {
+  victim = customer.visit(seed, cut)
+  (gait, pixels) = (Gait.walk, F32(2))
+  foot = List.filled_by(5, i => {
+    yaw(Facing.right.degrees).rotate(stagger(victim, gait, F32(i) / 12).feet[0].at)
+  })
+
+  for i in 1..5 {
+    expect (foot[i - 1].x - foot[i].x - pixels).abs() < 0.01 and foot[i].y == 0
+  }
+}
+
+test "the shaved patch stays on one side of his head whichever way he faces" (seed: Int) {
+  victim = customer.visit(seed, 35)
+  gait = each(Gait.all)
+  is_left_shaved = victim.haircut.shaved.sum(lock => lock.root.left) > 0
+
+  // From the front his left is on our right, and from behind it's on our left.
+  for facing in [Facing.down, Facing.up] {
+    for frame in cycle(victim, gait, facing) {
+      (patch, hair) = (dots_of(frame, :stubble), dots_of(frame, :hair))
+      if patch.is_empty() { continue }  // It's hidden behind the rest.
+      expect (mean_column(patch) > mean_column(hair)) == (is_left_shaved == (facing == :down))
+    }
+  }
+
+  // Going left he shows us his left, so the hair on his right is further away.
+  (left, right) = (cycle(victim, gait, :left), cycle(victim, gait, :right))
+  expect (mean_depth(seen(left, :hair)) < mean_depth(seen(right, :hair))) == is_left_shaved
+
+  // These styles are shaved from one ear. On the others, the patch on top shows from both sides.
+  if victim.customer.style is :chimneys | :longhorn | :beehive {
+    expect (seen(left, :stubble).size > seen(right, :stubble).size) == is_left_shaved
+  }
+}
+
+test "no frame going left is a flipped frame going right, even uncut or bald" (seed: Int) {
+  victim = customer.visit(seed, each(0, 35, 60))
+  for gait in Gait.all {
+    left = draw(victim, gait, :left, F32(seed.floor_mod(12)) / 12)
+    expect cycle(victim, gait, :right).all(right => difference(left, right, flip_b: true) > 10)
+  }
+}
+
+test "he carries his head toward the hair all the way around" (seed: Int, cut: Seconds) {
+  victim = customer.visit(seed, cut)
+  for i in 0..12 {
+    pose = stagger(victim, :walk, F32(i) / 12)
+    spine = pose.skull().at - pose.hips.at
+    if victim.lean.left.abs() >= 3 { expect spine.x * F32(victim.lean.left) > 0 }
+    if victim.lean.forward.abs() >= 3 { expect spine.z * F32(victim.lean.forward) > 0 }
+    if victim.lean.forward < 0 { expect pose.feet.any(foot => foot.toes_up > 0) }
+  }
+}

@@ -1,0 +1,33 @@
+// Lays the animations out, one to a row.
+import ./canvas { Canvas }
+import ./chalk
+import ./customer { Victim }
+import ./gait
+import ./picture { Picture }
+
+pub const frame_count = 12
+pub type FrameNumber = Int where 0 <= it < frame_count
+
+pub type Row = walk_down | walk_left | walk_right | walk_up
+
+pub fn frame(victim: Victim, row: Row, number: FrameNumber) -> Canvas {
+  phase = F32(number) / F32(frame_count)
+  match row {
+    :walk_down => gait.draw(victim, :walk, :down, phase)
+    :walk_left => gait.draw(victim, :walk, :left, phase)
+    :walk_right => gait.draw(victim, :walk, :right, phase)
+    :walk_up => gait.draw(victim, :walk, :up, phase)
+  }
+}
+
+pub fn draw(victim: Victim) -> Picture {
+  var sheet = Picture(frame_count * canvas.width, Row.all.size * canvas.height, chalk.slate)
+  for row in Row.all {
+    for number in 0..frame_count {
+      (left, top) = (number * canvas.width, Int(row) * canvas.height)
+      chalk.draw(edit sheet, left, top, frame(victim, row, number), victim.customer.looks.colours)
+    }
+  }
+
+  sheet
+}

@@ -1,0 +1,43 @@
+import ./frames { difference, dots, dots_of }
+import ./hair { Seconds }
+
+const loops: List<Row> = [:walk_down, :walk_left, :walk_right, :walk_up]
+
+test "every frame is clear of its edges, and stands on the same ground" (seed: Int, cut: Seconds) {
+  victim = customer.visit(seed, cut)
+  for row in Row.all {
+    for number in 0..frame_count {
+      drawn = dots(frame(victim, row, number))
+      expect drawn.all(dot => 0 < dot.column < 127 and 0 < dot.row < 103)
+      expect drawn.last_where(dot => dot.ink == :leather)?.row == 97
+    }
+  }
+}
+
+test "a loop's last frame leads into its first like any other" (seed: Int, cut: Seconds) {
+  victim = customer.visit(seed, cut)
+  for row in loops {
+    cycle = List.filled_by(12, number => frame(victim, row, number))
+    steps = List.filled_by(12, i => difference(cycle[i], cycle[(i + 1) % 12]))
+    expect steps.all(step => step > 0)
+    expect steps[..11].any(step => steps[11] * 2 <= step * 3)
+  }
+}
+
+test "each cell of the sheet holds its own frame and nothing else" {
+  victim = customer.visit(2, 40)
+  sheet = draw(victim)
+  slate = picture.to_pixel(chalk.slate)
+  expect (sheet.width, sheet.height) == (12 * 128, Row.all.size * 104)
+  for row in Row.all {
+    for number in 0..12 {
+      cell = frame(victim, row, number)
+      for y in 0..104 {
+        for x in 0..128 {
+          is_blank = sheet.at(number * 128 + x, Int(row) * 104 + y) == slate
+          expect is_blank == (cell.at(x, y) is none)
+        }
+      }
+    }
+  }
+}
