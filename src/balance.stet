@@ -7,8 +7,9 @@ pub type Degrees = Int where -max_degrees <= it <= max_degrees
 // A negative `left` is to his right, and a negative `forward` is back onto his heels.
 pub data Lean { left: Degrees, forward: Degrees }
 
-// The pull that tips him half as far as he can go.
-const half_tipping_pull = 3_000_000
+// His neck shrugs off about this much pull, and steadies hair that's within this offset of level.
+const neck_strength = 2_000_000
+const steady_offset = 25
 
 pub fn lean_under(locks: [Lock]) -> Lean {
   claim if locks.is_empty() { result == Lean { left: 0, forward: 0 } }
@@ -20,10 +21,13 @@ pub fn lean_under(locks: [Lock]) -> Lean {
   claim if is_all(locks, puff => puff.at.forward < 0) { result.forward < 0 }
 
   puffs = locks.flat_map(lock => lock.puffs)
-  Lean {
-    left: tilt(puffs.sum(puff => weight(puff) * puff.at.left)),
-    forward: tilt(puffs.sum(puff => weight(puff) * puff.at.forward)),
-  }
+  left = puffs.sum(puff => weight(puff) * puff.at.left)
+  forward = puffs.sum(puff => weight(puff) * puff.at.forward)
+
+  // Both ways share one resistance, so that he leans in the direction of the pull. It's always more
+  // than the pull, so no amount of hair quite knocks him over.
+  resistance = max(left.abs(), forward.abs()) + puffs.sum(weight) * steady_offset + neck_strength
+  Lean { left: tilt(left, resistance), forward: tilt(forward, resistance) }
 }
 
 // Whether there's any hair, and every puff of it passes the test.
@@ -35,9 +39,11 @@ spec fn is_all(locks: [Lock], passes: fn(Puff) -> Bool) -> Bool {
 // A puff weighs as much as it covers, so that hair is as heavy as it looks.
 fn weight(puff: Puff) -> Int { puff.radius * puff.radius }
 
-// The first few locks count for the most, and no amount of hair quite knocks him over.
-fn tilt(pull: Int) -> Degrees {
+// This rounds away from upright, so that even a wisp shows.
+fn tilt(pull: Int, resistance: Int) -> Degrees {
+  require pull.abs() < resistance
+
   claim result.sign() == pull.sign()
 
-  pull.sign() * (max_degrees * pull.abs()).ceil_div(pull.abs() + half_tipping_pull)
+  pull.sign() * (max_degrees * pull.abs()).ceil_div(resistance)
 }

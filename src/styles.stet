@@ -67,36 +67,40 @@ fn strand(style: Style, root: Vec3) -> Strand {
       girth: vec3(2.4, 2.6, 3.2),
     }
     :thundercloud => Strand {
-      via: root * 14,
-      tip: vec3(0, 6, 1) + root.times(vec3(23, 19, 19)),
+      via: root * 14 + vec3(0, 2, 3),
+      tip: vec3(0, 8, 6) + root.times(vec3(23, 19, 19)),
       girth: vec3(2, 3, 4.6),
     }
     :bowsprit if z > -0.2 and y > 0.45 => Strand {
       via: vec3(11 * x, 22 - 12 * z, 4 + 12 * z),
-      tip: vec3(7 * x, 23 - 12 * z, 25),
+      tip: vec3(12 * x, 28 - 12 * z, 24),
       girth: vec3(2.2, 4, 3.8),
     }
     :cockerel if z < -0.5 => Strand {
-      via: vec3(5 * x, 3 + 7 * y, -22 + 6 * y),
-      tip: vec3(13 * x, 14 + 16 * y, -25 + 9 * y),
+      via: vec3(5 * x, 4 + 7 * y, -24 + 6 * y),
+      tip: vec3(20 * x, 23 + 12 * y - 7 * x, -19 + 7 * y),
       girth: vec3(2.4, 4.6, 2.2),
     }
     :beehive => Strand {
-      via: vec3(21 * x, 15 + 5 * y, 17 * z + 3),
-      tip: vec3(7 * x, 27 + 4 * y, 5 * z + 1),
+      via: vec3(21 * x, 15 + 5 * y, 17 * z + 6),
+      tip: vec3(7 * x, 27 + 4 * y, 5 * z + 3),
       girth: vec3(2.2, 3.4, 3),
     }
     :urchin => {
       spike = nearest(spikes, root)
-      Strand { via: spike * 16, tip: spike * 32, girth: vec3(2.4, 3, 1) }
+      Strand {
+        via: spike * 16 + vec3(0, 1, 4),
+        tip: spike * 31 + vec3(0, 1, 9),
+        girth: vec3(2.4, 3, 1),
+      }
     }
     :longhorn if x > 0.55 => Strand {
-      via: vec3(29, 1 + 6 * y, 3 * z),
-      tip: vec3(24, 23, 0),
+      via: vec3(29, 1 + 6 * y, 3 + 3 * z),
+      tip: vec3(24, 23, 2),
       girth: vec3(2.6, 5, 1),
     }
     :topiary => {
-      shrub = nearest(shrubs, root)
+      shrub = nearest(shrubs, root + vec3(0, 0, 0.35))
       Strand { via: shrub * 14, tip: shrub * 23 + (root - shrub) * 5, girth: vec3(2, -1, 6) }
     }
     // These styles wear the rest short.
@@ -117,7 +121,7 @@ const spikes = [
   vec3(0.2, 0.2, -0.96),
 ]
 
-const shrubs = [vec3(0, 1, 0), vec3(0.88, 0.47, 0), vec3(0.3, 0.35, -0.89)]
+const shrubs = [vec3(0, 0.97, 0.25), vec3(0.88, 0.45, 0.15), vec3(0, 0.5, -0.86)]
 
 fn nearest(directions: [Vec3], root: Vec3) -> Vec3 {
   directions.max_by(each => each.dot(root)) else panic("there's a direction")

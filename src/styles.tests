@@ -30,3 +30,8 @@ test "one surviving chimney drags him sideways" (seed: Int) {
 test "the cockerel's tail tips him onto his heels" (seed: Int) {
   expect lean_under(grown(:cockerel, seed).clip(50).remaining).forward <= -16
 }
+
+test "uncut, he carries any style well, unless it sticks out in front or behind" (seed: Int) {
+  style = each(Style.all.filter(style => style is not :bowsprit | :cockerel))
+  expect lean_under(grown(style, seed).locks).forward.abs() <= 12
+}
