@@ -18,9 +18,10 @@ pub table Facing | degrees: F32 {
 }
 
 // `contact` is the part of the cycle that a foot spends on the ground, where it covers `stride`.
-// The strides come to 2 pixels a frame in the side views.
+// In the side views, the strides come to 2 pixels a frame at a walk and 4 at a run.
 pub table Gait | contact: F32 | stride: F32 | lift: F32 | stoop: F32 {
   walk         | 0.5          | 13.856      | 3         | 0
+  run          | 0.33334      | 18.475      | 9         | 16
 }
 
 pub fn draw(victim: Victim, gait: Gait, facing: Facing, phase: F32) -> Canvas {
@@ -45,7 +46,7 @@ fn stagger(victim: Victim, gait: Gait, phase: F32) -> Pose {
   pose.hips.at += vec3(pull.x * lurch * 3 + angle.sin() * 0.6, bounce(gait, angle), 0)
   pose.hips.turn = tip(0, gait.stoop).times(pose.hips.turn).times(yaw(angle.cos() * 8))
   pose.flop = vec3(-pull.x.abs() * angle.cos() * 2, rock * 1.2, -gait.stoop * 0.2)
-  pose.face = strain(pull, lurch)
+  pose.face = strain(victim, gait, lurch)
   stance = poses.standing(pose.physique, pull).feet
   for side in Side.all {
     own_phase = shading.fract(phase + F32(Int(side)) / 2)
@@ -59,6 +60,7 @@ fn stagger(victim: Victim, gait: Gait, phase: F32) -> Pose {
 fn bounce(gait: Gait, angle: F32) -> F32 {
   match gait {
     :walk => -1 - (2 * angle).cos() * 0.9
+    :run => -0.5 - (2 * angle - F32(tau) / 3).cos() * 2.2
   }
 }
 
@@ -72,12 +74,13 @@ fn step(standing: Foot, gait: Gait, side: Side, phase: F32, pull: Vec3) -> Foot 
 
   swing = (phase - gait.contact) / (1 - gait.contact)
   arc = (F32(pi) * swing).sin()
+  follow_through = gait.lift * 0.6 * (F32(tau) * swing).sin()
   kick = lightness(side, pull)
   Foot {
     at: planted + vec3(
       F32(side.sign) * kick * 10 * arc,
       (gait.lift + kick * 4) * arc,
-      gait.stride * (shading.smoothstep(0, 1, swing) - 0.5),
+      gait.stride * (shading.smoothstep(0, 1, swing) - 0.5) - follow_through,
     ),
     toes_up: standing.toes_up + arc * (swing - 0.6) * 70,
   }
@@ -90,6 +93,7 @@ fn arm_swing(gait: Gait, side: Side, phase: F32, pull: Vec3) -> Vec3 {
   angle = F32(tau) * phase
   easy = match gait {
     :walk => vec3(3, -12, 1 - angle.cos() * 6)
+    :run => vec3(3.5, -6 - angle.cos() * 2.5, 3 - angle.cos() * 8)
   }
 
   windmill = vec3(5, 1 + angle.sin() * 5, 10 + angle.cos() * 3)
@@ -100,11 +104,10 @@ fn arm_swing(gait: Gait, side: Side, phase: F32, pull: Vec3) -> Vec3 {
     .mix(flapping, lightness(side, pull))
 }
 
-fn strain(pull: Vec3, lurch: F32) -> Face {
-  if pull.length() < 0.3 { return Face { mouth: :flat, worry: 0.5 } }
-  Face {
-    mouth: if lurch > 0.4 or pull.z < -0.75 { :gasp } else { :gritted },
-    gaze: vec3(pull.x, 0.5, 0),
-    worry: 1,
-  }
+fn strain(victim: Victim, gait: Gait, lurch: F32) -> Face {
+  pull = poses.pull_of(victim.lean)
+  if victim.haircut.shaved.is_empty() { return Face { mouth: :smile } }
+  if gait == :run { return Face { eyes: :popping, mouth: :gasp, worry: 1 } }
+  if pull.length() < 0.3 { return Face { mouth: :frown, worry: 0.5 } }
+  Face { mouth: if lurch > 0.4 { :gasp } else { :gritted }, gaze: vec3(pull.x, 0.5, 0), worry: 1 }
 }

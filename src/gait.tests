@@ -26,7 +26,7 @@ test "nothing jumps anywhere in the cycle, even where it starts again" (seed: In
 
 test "a planted foot slides back by whole pixels, the same each frame" (seed: Int, cut: Seconds) {
   victim = customer.visit(seed, cut)
-  (gait, pixels) = (Gait.walk, F32(2))
+  (gait, pixels) = each((Gait.walk, F32(2)), (Gait.run, F32(4)))
   foot = List.filled_by(5, i => {
     yaw(Facing.right.degrees).rotate(stagger(victim, gait, F32(i) / 12).feet[0].at)
   })

@@ -8,7 +8,15 @@ import ./picture { Picture }
 pub const frame_count = 12
 pub type FrameNumber = Int where 0 <= it < frame_count
 
-pub type Row = walk_down | walk_left | walk_right | walk_up
+pub type Row =
+  | walk_down
+  | walk_left
+  | walk_right
+  | walk_up
+  | run_down
+  | run_left
+  | run_right
+  | run_up
 
 pub fn frame(victim: Victim, row: Row, number: FrameNumber) -> Canvas {
   phase = F32(number) / F32(frame_count)
@@ -17,6 +25,10 @@ pub fn frame(victim: Victim, row: Row, number: FrameNumber) -> Canvas {
     :walk_left => gait.draw(victim, :walk, :left, phase)
     :walk_right => gait.draw(victim, :walk, :right, phase)
     :walk_up => gait.draw(victim, :walk, :up, phase)
+    :run_down => gait.draw(victim, :run, :down, phase)
+    :run_left => gait.draw(victim, :run, :left, phase)
+    :run_right => gait.draw(victim, :run, :right, phase)
+    :run_up => gait.draw(victim, :run, :up, phase)
   }
 }
 

@@ -1,7 +1,8 @@
 import ./frames { difference, dots, dots_of }
 import ./hair { Seconds }
 
-const loops: List<Row> = [:walk_down, :walk_left, :walk_right, :walk_up]
+const walks: List<Row> = [:walk_down, :walk_left, :walk_right, :walk_up]
+const runs: List<Row> = [:run_down, :run_left, :run_right, :run_up]
 
 test "every frame is clear of its edges, and stands on the same ground" (seed: Int, cut: Seconds) {
   victim = customer.visit(seed, cut)
@@ -9,14 +10,16 @@ test "every frame is clear of its edges, and stands on the same ground" (seed: I
     for number in 0..frame_count {
       drawn = dots(frame(victim, row, number))
       expect drawn.all(dot => 0 < dot.column < 127 and 0 < dot.row < 103)
-      expect drawn.last_where(dot => dot.ink == :leather)?.row == 97
+      sole = drawn.last_where(dot => dot.ink == :leather)?.row else panic("he has no shoes")
+      is_airborne = runs.has(row) and number % 6 == 5
+      expect if is_airborne { sole < 97 } else { sole == 97 }
     }
   }
 }
 
 test "a loop's last frame leads into its first like any other" (seed: Int, cut: Seconds) {
   victim = customer.visit(seed, cut)
-  for row in loops {
+  for row in walks + runs {
     cycle = List.filled_by(12, number => frame(victim, row, number))
     steps = List.filled_by(12, i => difference(cycle[i], cycle[(i + 1) % 12]))
     expect steps.all(step => step > 0)
