@@ -42,6 +42,9 @@ pub fn Canvas.new(facing_degrees: F32) -> Canvas {
   }
 }
 
+// The place whose points are the screen's, for what doesn't turn with the model.
+pub fn Canvas.screen(self) -> Place { @view.inverse() }
+
 // Columns and rows count from the top left. Beyond the frame there's nothing.
 pub fn Canvas.at(self, column: Int, row: Int) -> Dab? {
   if 0 <= column < width and 0 <= row < height { @dabs[row * width + column] } else { none }

@@ -52,7 +52,8 @@ fn draw_shoe(edit frame: Canvas, foot: Foot, side: Side) -> Vec3 {
 fn draw_arm(edit frame: Canvas, pose: Pose, side: Side) {
   shoulder = pose.shoulder(side)
   hand = pose.hands[Int(side)]
-  elbow = joint(shoulder, hand, 7 + pose.physique.back * 0.5, vec3(F32(side.sign), -0.4, -0.5))
+  elbow = pose.elbows[Int(side)]
+    else joint(shoulder, hand, 7 + pose.physique.back * 0.5, vec3(F32(side.sign), -0.4, -0.5))
   girth = pose.physique.limbs
   frame.rod(shoulder, elbow, girth + 0.3, girth, :shirt)
   frame.rod(elbow, hand, girth * 0.8, 1.4, :skin)

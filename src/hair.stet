@@ -19,8 +19,8 @@ pub data Puff { at: Spot, radius: Radius }
 // A string of puffs that grows from one root, so the clippers take all of it or none.
 pub data Lock { root: Spot, puffs: List<Puff> }
 
-// The locks are in the order that the clippers reach them.
-pub data Hairdo { locks: List<Lock> } where locks.size == lock_count
+// The locks are in the order that the clippers reach them, starting on the side `first`.
+pub data Hairdo { locks: List<Lock>, route: Route, first: Side } where locks.size == lock_count
 
 pub data Haircut { shaved: List<Lock>, remaining: List<Lock> }
 
@@ -43,6 +43,8 @@ pub fn Hairdo.new(locks: [Lock], route: Route, last: Side) -> Hairdo {
   sideways = route.sideways * last.sign
   Hairdo {
     locks: locks.sorted_by(lock => lock.root.left * sideways + lock.root.forward * route.forward),
+    route,
+    first: if last == :left { :right } else { :left },
   }
 }
 

@@ -7,6 +7,9 @@ import ./face { Face }
 import ./hair { Side }
 import ./space { Place, Turn, origin, tip }
 
+pub const frame_count = 12
+pub type FrameNumber = Int where 0 <= it < frame_count
+
 // `at` is under the lowest part of the shoe. `toes_up` is in degrees, and is negative on tiptoe.
 pub data Foot { at: Vec3, toes_up: F32 = 0 }
 
@@ -17,6 +20,7 @@ pub data Pose {
   head: Turn,
   feet: [Foot; 2],
   hands: [Vec3; 2],
+  elbows: [Vec3?; 2] = [none, none],  // none lets an elbow find its own place
   face: Face = Face {},
   flop: Vec3 = origin,  // how far the hair's ends have swung, in the head's own directions
 }
@@ -67,4 +71,15 @@ pub fn Pose.reach(edit self, side: Side, offset: Vec3) {
   clearance = max(@physique.belly - @physique.chest, 0)
   outward = F32(side.sign) * (offset.x + clearance)
   @hands[Int(side)] = @shoulder(side) + @hips.turn.rotate(vec3(outward, offset.y, offset.z))
+}
+
+pub fn Pose.put_hands_on_hips(edit self) {
+  for side in Side.all { @reach(side, vec3(1, 6 - @physique.back, 3)) }
+}
+
+// Puts a hand at `offset` from the middle of the head. The arm stretches to go around the head.
+pub fn Pose.reach_overhead(edit self, side: Side, offset: Vec3) {
+  skull = @skull()
+  @hands[Int(side)] = skull.transform_point(offset)
+  @elbows[Int(side)] = skull.transform_point(vec3(F32(side.sign) * 16, offset.y * 0.4 - 5, 2))
 }

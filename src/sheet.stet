@@ -3,12 +3,12 @@ import ./canvas { Canvas }
 import ./chalk
 import ./customer { Victim }
 import ./gait
+import ./mirror
 import ./picture { Picture }
-
-pub const frame_count = 12
-pub type FrameNumber = Int where 0 <= it < frame_count
+import ./pose { FrameNumber, frame_count }
 
 pub type Row =
+  | mirror
   | walk_down
   | walk_left
   | walk_right
@@ -21,6 +21,7 @@ pub type Row =
 pub fn frame(victim: Victim, row: Row, number: FrameNumber) -> Canvas {
   phase = F32(number) / F32(frame_count)
   match row {
+    :mirror => mirror.draw(victim, number)
     :walk_down => gait.draw(victim, :walk, :down, phase)
     :walk_left => gait.draw(victim, :walk, :left, phase)
     :walk_right => gait.draw(victim, :walk, :right, phase)

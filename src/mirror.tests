@@ -1,0 +1,24 @@
+import ./frames { dots_of, mean_column }
+
+test "the mirror shows him the other way around" {
+  for seed in 0..40 {
+    victim = customer.visit(seed, 40)
+    if victim.customer.style != :chimneys { continue }
+    frame = draw(victim, 4)
+    sign = F64(victim.customer.hairdo.first.sign)
+
+    // The reflection is the furthest thing from us.
+    (hair, skin) = (dots_of(frame, :hair), dots_of(frame, :skin))
+    real = mean_column(hair.filter(dot => dot.depth > -50))
+      - mean_column(skin.filter(dot => dot.depth > -50))
+    reflected = mean_column(hair.filter(dot => dot.depth < -50))
+      - mean_column(skin.filter(dot => dot.depth < -50))
+    expect real * sign < 0 and reflected * sign > 0
+  }
+}
+
+test "he's happy until he sees it, and ends in tears" (seed: Int) {
+  victim = customer.visit(seed, 40)
+  expect act(victim, 0).face.mouth == :smile and dots_of(draw(victim, 0), :water).is_empty()
+  expect not dots_of(draw(victim, 11), :water).is_empty()
+}
