@@ -3,15 +3,46 @@ import shading { Vec3, vec3 }
 import ./canvas { Canvas }
 import ./customer { Looks, Victim }
 import ./face
-import ./hair { Haircut, Side }
+import ./hair { Haircut, Hairdo, Lock, Puff, Side }
 import ./pose { Foot, Pose }
 import ./space { Place }
 import ./styles { head_radius, in_pixels }
 
+// A puff of hair, in pixels from the middle of the head.
+pub data Ball { at: Vec3, radius: F32 }
+
+pub fn ball_of(puff: Puff) -> Ball {
+  Ball { at: in_pixels(puff.at), radius: F32(puff.radius) / 10 }
+}
+
+// The way from the last of the hair to where the clippers started.
+pub fn toward_patch(hairdo: Hairdo) -> Vec3 {
+  match hairdo.route {
+    :ear_to_ear => vec3(F32(hairdo.first.sign), 0, 0)
+    :brow_to_nape => vec3(0, 0, 1)
+    :nape_to_brow => vec3(0, 0, -1)
+  }
+}
+
+// The way to face, in degrees, so that the hair and the patch are side by side on the screen.
+pub fn facing_across_patch(hairdo: Hairdo) -> F32 {
+  if hairdo.route == :ear_to_ear { 0 } else { F32(hairdo.first.sign) * -55 }
+}
+
 pub fn draw_victim(edit frame: Canvas, victim: Victim, pose: Pose) {
+  draw_restyled(edit frame, victim, pose, (lock, index) => ball_of(lock.puffs[index]))
+}
+
+// `restyle` is given a lock and the index of one of its puffs, and says where that puff goes.
+pub fn draw_restyled(
+  edit frame: Canvas,
+  victim: Victim,
+  pose: Pose,
+  restyle: fn(Lock, Int) -> Ball,
+) {
   draw_body(edit frame, victim.customer.looks, pose)
   draw_towel(edit frame, pose)
-  draw_hair(edit frame, victim.haircut, pose)
+  draw_hair(edit frame, victim.haircut, pose, restyle)
 }
 
 pub fn draw_body(edit frame: Canvas, looks: Looks, pose: Pose) {
@@ -85,15 +116,15 @@ fn draw_towel(edit frame: Canvas, pose: Pose) {
   }
 }
 
-fn draw_hair(edit frame: Canvas, haircut: Haircut, pose: Pose) {
+fn draw_hair(edit frame: Canvas, haircut: Haircut, pose: Pose, restyle: fn(Lock, Int) -> Ball) {
   skull = pose.skull()
   draw_stubble(edit frame, haircut, skull)
   for lock in haircut.remaining {
     // A lock's streak depends on its root alone, so that it keeps it as the others are shaved.
     streak = shading.random(lock.root.left * 1000 + lock.root.forward) * 0.5 - 0.25
-    for puff in lock.puffs {
-      at = skull.transform_point(swung(in_pixels(puff.at), pose))
-      frame.ball(at, F32(puff.radius) / 10, :hair, streak)
+    for index in 0..lock.puffs.size {
+      puff = restyle(lock, index)
+      frame.ball(skull.transform_point(swung(puff.at, pose)), puff.radius, :hair, streak)
     }
   }
 }
@@ -106,7 +137,7 @@ fn draw_stubble(edit frame: Canvas, haircut: Haircut, skull: Place) {
 }
 
 // Where a point of the hair has swung to. The roots stay put, and the ends go furthest.
-pub fn swung(at: Vec3, pose: Pose) -> Vec3 {
+fn swung(at: Vec3, pose: Pose) -> Vec3 {
   looseness = max(at.length() - head_radius, 0) / 20
   at + pose.flop * (looseness * looseness)
 }

@@ -3,7 +3,7 @@ import shading { Vec3, vec3 }
 import ./canvas { Canvas, Ink }
 import ./space { Place }
 
-pub type Mark = exclamation
+pub type Mark = exclamation | sparkle
 
 // Draws a thin line through points that are relative to `at`.
 pub fn stroke(edit frame: Canvas, at: Vec3, points: [Vec3], ink: Ink, radius: F32 = 0.4) {
@@ -16,6 +16,11 @@ pub fn draw(edit frame: Canvas, mark: Mark, at: Vec3) {
     :exclamation => {
       stroke(edit frame, at, [vec3(0, 0, 0), vec3(0, 7, 0)], :yellow, radius: 1.1)
       stroke(edit frame, at, [vec3(0, -4, 0), vec3(0, -4, 0)], :yellow, radius: 1.1)
+    }
+    :sparkle => {
+      stroke(edit frame, at, [vec3(-3, 0, 0), vec3(3, 0, 0)], :yellow)
+      stroke(edit frame, at, [vec3(0, -4, 0), vec3(0, 4, 0)], :yellow)
+      stroke(edit frame, at, [vec3(0, 0, 0), vec3(0, 0, 0)], :white, radius: 1.5)
     }
   }
 }

@@ -1,6 +1,7 @@
 // Lays the animations out, one to a row.
 import ./canvas { Canvas }
 import ./chalk
+import ./comb_over
 import ./customer { Victim }
 import ./gait
 import ./mirror
@@ -17,6 +18,7 @@ pub type Row =
   | run_left
   | run_right
   | run_up
+  | comb_over
 
 pub fn frame(victim: Victim, row: Row, number: FrameNumber) -> Canvas {
   phase = F32(number) / F32(frame_count)
@@ -30,6 +32,7 @@ pub fn frame(victim: Victim, row: Row, number: FrameNumber) -> Canvas {
     :run_left => gait.draw(victim, :run, :left, phase)
     :run_right => gait.draw(victim, :run, :right, phase)
     :run_up => gait.draw(victim, :run, :up, phase)
+    :comb_over => comb_over.draw(victim, number)
   }
 }
 
