@@ -19,12 +19,15 @@ pub table Nose | radius: F32 | length: F32 {
   beak         | 1.8         | 3.4
 }
 
+pub type Hat = bowler | topper | boater | fez
+
 // Sticks of chalk, as 0xrrggbb.
 pub data Colours { hair: u32, skin: u32, shirt: u32, trousers: u32, hat: u32 }
 
 pub data Looks {
   physique: Physique,
   nose: Nose,
+  hat: Hat,
   has_moustache: Bool,
   has_stripes: Bool,
   colours: Colours,
@@ -77,6 +80,7 @@ fn walk_in(seed: Int) -> Customer {
     has_moustache: rng.chance(0.35),
     has_stripes: rng.chance(0.5),
     colours: pick_colours(edit rng),
+    hat: pick(edit rng, Hat.all),
   }
 
   Customer {
@@ -93,9 +97,9 @@ fn pick_colours(edit rng: Rng) -> Colours {
   Colours {
     hair: bright_colours[hair],
     skin: pick(edit rng, skin_colours),
-    shirt: bright_colours[(hair + rng.between(2, 6)) % count],
+    shirt: bright_colours[(hair + rng.between(2, 4)) % count],
     trousers: pick(edit rng, trouser_colours),
-    hat: bright_colours[(hair + rng.between(3, 5)) % count],
+    hat: bright_colours[(hair + rng.between(5, 6)) % count],
   }
 }
 

@@ -4,9 +4,11 @@ test "every style and physique turns up in the first hundred seeds" {
   expect Physique.all.all(shape => customers.any(customer => customer.looks.physique == shape))
 }
 
-test "his hair stands out from his shirt and his hat" (seed: Int) {
+test "his hair, shirt and hat stand out from each other" (seed: Int) {
   colours = walk_in(seed).looks.colours
-  expect colours.hair != colours.shirt and colours.hair != colours.hat
+  expect colours.hair != colours.shirt
+    and colours.hair != colours.hat
+    and colours.hat != colours.shirt
 }
 
 test "late in the haircut he's well off balance, and at the end he stands straight" (seed: Int) {

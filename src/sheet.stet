@@ -4,6 +4,7 @@ import ./chalk
 import ./comb_over
 import ./customer { Victim }
 import ./gait
+import ./hat
 import ./mirror
 import ./picture { Picture }
 import ./pose { FrameNumber, frame_count }
@@ -19,6 +20,7 @@ pub type Row =
   | run_right
   | run_up
   | comb_over
+  | hat
 
 pub fn frame(victim: Victim, row: Row, number: FrameNumber) -> Canvas {
   phase = F32(number) / F32(frame_count)
@@ -33,6 +35,7 @@ pub fn frame(victim: Victim, row: Row, number: FrameNumber) -> Canvas {
     :run_right => gait.draw(victim, :run, :right, phase)
     :run_up => gait.draw(victim, :run, :up, phase)
     :comb_over => comb_over.draw(victim, number)
+    :hat => hat.draw(victim, number)
   }
 }
 

@@ -1,0 +1,27 @@
+import ./frames { dots, dots_of, mean_column, mean_row }
+import ./hair { Seconds }
+
+test "the hat stays in touch with his head or hair as it slides" (seed: Int, cut: Seconds) {
+  victim = customer.visit(seed, cut)
+  for number in 2..=9 {
+    var bareheaded = Canvas(figure.facing_across_patch(victim.customer.hairdo))
+    figure.draw_victim(edit bareheaded, victim, act(victim, number))
+    hat = dots_of(draw(victim, number), :hat)
+    expect dots(bareheaded).any(dot => {
+      hat.any(felt => (felt.column - dot.column).abs() <= 1 and (felt.row - dot.row).abs() <= 1)
+    })
+  }
+}
+
+test "the hat starts slowly, goes off the bare side and ends on the ground" (
+  seed: Int,
+  cut: Seconds,
+) {
+  victim = customer.visit(seed, cut)
+  hats = List.filled_by(12, number => dots_of(draw(victim, number), :hat))
+  sign = F64(way(Canvas(figure.facing_across_patch(victim.customer.hairdo)).view, victim))
+  expect (mean_column(hats[4]) - mean_column(hats[3])).abs() < 6
+  expect (mean_column(hats[9]) - mean_column(hats[3])) * sign > 6
+  expect mean_row(hats[3]) < mean_row(hats[9]) < mean_row(hats[10]) < mean_row(hats[11])
+  expect hats[11].last()?.row == 97
+}
