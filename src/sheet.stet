@@ -1,4 +1,5 @@
 // Lays the animations out, one to a row.
+import ./barber
 import ./canvas { Canvas }
 import ./chalk
 import ./comb_over
@@ -21,6 +22,7 @@ pub type Row =
   | run_up
   | comb_over
   | hat
+  | barber
 
 pub fn frame(victim: Victim, row: Row, number: FrameNumber) -> Canvas {
   phase = F32(number) / F32(frame_count)
@@ -36,15 +38,17 @@ pub fn frame(victim: Victim, row: Row, number: FrameNumber) -> Canvas {
     :run_up => gait.draw(victim, :run, :up, phase)
     :comb_over => comb_over.draw(victim, number)
     :hat => hat.draw(victim, number)
+    :barber => barber.draw(victim, number)
   }
 }
 
 pub fn draw(victim: Victim) -> Picture {
   var sheet = Picture(frame_count * canvas.width, Row.all.size * canvas.height, chalk.slate)
   for row in Row.all {
+    looks = if row == :barber { barber.looks(victim) } else { victim.customer.looks }
     for number in 0..frame_count {
       (left, top) = (number * canvas.width, Int(row) * canvas.height)
-      chalk.draw(edit sheet, left, top, frame(victim, row, number), victim.customer.looks.colours)
+      chalk.draw(edit sheet, left, top, frame(victim, row, number), looks.colours)
     }
   }
 
