@@ -19,7 +19,7 @@ pub table Nose | radius: F32 | length: F32 {
   beak         | 1.8         | 3.4
 }
 
-pub type Hat = bowler | topper | boater | fez
+pub type Hat = bowler | topper | boater | bobble
 
 // Sticks of chalk, as 0xrrggbb.
 pub data Colours { hair: u32, skin: u32, shirt: u32, trousers: u32, hat: u32 }

@@ -133,7 +133,7 @@ fn draw_hat(edit frame: Canvas, hat: Hat, perch: Perch) {
   upright = Place { turn: tip(perch.tilt, 0), at: vec3(perch.at.x, perch.at.y, 50) }
   place = frame.screen().times(upright)
   for level, radius in rings(hat) {
-    ink: Ink = if hat != :fez and level is 1 | 2 { :white } else { :hat }
+    ink: Ink = if level is 1 | 2 { :white } else { :hat }
     steps = nearest_int(radius * 8)
     for step in 0..=steps {
       around = shading.direction(F32(tau) / 2 * F32(step) / F32(steps))
@@ -142,8 +142,8 @@ fn draw_hat(edit frame: Canvas, hat: Hat, perch: Perch) {
     }
   }
 
-  if hat == :fez {
-    frame.line(place, [vec3(0, 9.5, 5), vec3(6, 8.5, 5), vec3(7.5, 3.5, 5)], :yellow, radius: 0.7)
+  if hat == :bobble {
+    frame.ball(place.transform_point(vec3(0, 10.5, 2)), 2.6, :white)
   }
 }
 
@@ -152,6 +152,6 @@ fn rings(hat: Hat) -> List<F32> {
     :bowler => [10, 6.6, 6.6, 6.6, 6.5, 6.2, 5.7, 4.8, 3.2]
     :topper => [9.5, 5.4, 5.4, 5.4, 5.4, 5.5, 5.6, 5.7, 5.9, 6.1, 6.3, 6.5]
     :boater => [11, 6.6, 6.6, 6.6, 6.6, 6.6]
-    :fez => [6.2, 6, 5.8, 5.6, 5.4, 5.2, 5, 4.8, 4.6]
+    :bobble => [7.4, 7.6, 7.6, 6.8, 6.5, 6, 5.2, 4.2, 2.6]
   }
 }
