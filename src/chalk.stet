@@ -57,17 +57,17 @@ fn shade(frame: Canvas, column: Int, row: Int, dab: Dab, colours: Colours) -> Rg
 
   paleness: F32 = if dab.light > 0.93 { 0.36 } else if is_outline { 0.24 } else { 0.08 }
   stick = stick_for(dab.ink, colours, column, row).mix(white, paleness)
-  slate.mix(stick, pressure * (1.1 - 0.4 * tooth * tooth))
+  slate.mix(stick, pressure * (1.12 - 0.55 * tooth * tooth))
 }
 
-fn stick_for(ink: Ink, colours: Colours, column: Int, row: Int) -> Rgb {
+pub fn stick_for(ink: Ink, colours: Colours, column: Int, row: Int) -> Rgb {
   match ink {
     :hair => colour(colours.hair)
     :skin => colour(colours.skin)
     :nose => colour(colours.skin).mix(colour(0xe8626a), 0.45)
     :stubble => {
       is_bristle = column % 2 == 0 and (row + column / 2) % 2 == 0
-      if is_bristle { colour(colours.hair) * 0.55 } else { colour(colours.skin).mix(white, 0.2) }
+      if is_bristle { colour(colours.hair) * 0.55 } else { colour(colours.skin).mix(white, 0.3) }
     }
     :shirt => colour(colours.shirt)
     :trousers => colour(colours.trousers)

@@ -16,7 +16,7 @@ pub fn write(edit sheet: Picture, text: Str, at: Vec2, unit: F32, shade: Rgb) {
       })
 
       for i in 1..points.size {
-        line(edit sheet, points[i - 1], points[i], nearest_int(unit * 0.6), shade)
+        line(edit sheet, points[i - 1], points[i], nearest_int(unit * 0.8), shade)
       }
     }
   }

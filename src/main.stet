@@ -9,6 +9,7 @@ import ./sheet
 data Options {
   seed: Int,          // any whole number, which picks the customer
   cut: Seconds = 40,  // when the power fails, from 0 to 60 seconds into the haircut
+  bare: Bool,         // draw only the sprites, on one flat colour, for a game
   out: cli.File?,     // where to save the sheet, in place of standard output
 }
 
@@ -24,7 +25,8 @@ fn main() -> u8 {
     )
   }
 
-  file = sheet.draw(customer.visit(options.seed, options.cut)).ppm()
+  victim = customer.visit(options.seed, options.cut)
+  file = sheet.draw(victim, if options.bare { :bare } else { :chalkboard }).ppm()
   io.save_or_print(options.out?.path(), add => add(file)) catch e {
     return io.report(1, "half-a-haircut: {e}")
   }

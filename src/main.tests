@@ -5,8 +5,8 @@ fn with_tool(scene: fn()) { scenarios.run(main, autostart: false, scene) }
 
 test "saves the sheet for that seed and moment" with scenarios {
   with_tool(() => {
-    expect run_command("-7 --cut 25 -o a.ppm") == CommandResult {}
-    expect read_file_bytes("a.ppm") == sheet.draw(customer.visit(-7, 25)).ppm()
+    expect run_command("-7 --cut 25 --bare -o a.ppm") == CommandResult {}
+    expect read_file_bytes("a.ppm") == sheet.draw(customer.visit(-7, 25), :bare).ppm()
   })
 }
 

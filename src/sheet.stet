@@ -1,5 +1,6 @@
 // Lays the animations out, one to a row.
 import ./barber
+import ./board
 import ./canvas { Canvas }
 import ./chalk
 import ./comb_over
@@ -10,19 +11,24 @@ import ./mirror
 import ./picture { Picture }
 import ./pose { FrameNumber, frame_count }
 
-pub type Row =
-  | mirror
-  | walk_down
-  | walk_left
-  | walk_right
-  | walk_up
-  | run_down
-  | run_left
-  | run_right
-  | run_up
-  | comb_over
-  | hat
-  | barber
+pub table Row | caption: Str {
+  mirror      | "THE MIRROR"
+  walk_down   | "WALK DOWN"
+  walk_left   | "WALK LEFT"
+  walk_right  | "WALK RIGHT"
+  walk_up     | "WALK UP"
+  run_down    | "RUN DOWN"
+  run_left    | "RUN LEFT"
+  run_right   | "RUN RIGHT"
+  run_up      | "RUN UP"
+  comb_over   | "COMB OVER"
+  hat         | "THE HAT"
+  barber      | "THE BARBER"
+}
+
+// A chalkboard has one more column, for captions, and one more row, for its footer. They go on the
+// right and at the bottom, so that the frames are in the same places on either.
+pub type Backdrop = chalkboard | bare
 
 pub fn frame(victim: Victim, row: Row, number: FrameNumber) -> Canvas {
   phase = F32(number) / F32(frame_count)
@@ -42,15 +48,31 @@ pub fn frame(victim: Victim, row: Row, number: FrameNumber) -> Canvas {
   }
 }
 
-pub fn draw(victim: Victim) -> Picture {
-  var sheet = Picture(frame_count * canvas.width, Row.all.size * canvas.height, chalk.slate)
+pub fn draw(victim: Victim, backdrop: Backdrop) -> Picture {
+  var sheet = blank(victim, backdrop)
   for row in Row.all {
     looks = if row == :barber { barber.looks(victim) } else { victim.customer.looks }
     for number in 0..frame_count {
       (left, top) = (number * canvas.width, Int(row) * canvas.height)
-      chalk.draw(edit sheet, left, top, frame(victim, row, number), looks.colours)
+      sprite = frame(victim, row, number)
+      if backdrop == :chalkboard { board.dust(edit sheet, left, top, sprite, looks.colours) }
+      chalk.draw(edit sheet, left, top, sprite, looks.colours)
     }
   }
 
+  sheet
+}
+
+fn blank(victim: Victim, backdrop: Backdrop) -> Picture {
+  (width, height) = (frame_count * canvas.width, Row.all.size * canvas.height)
+  if backdrop == :bare { return Picture(width, height, chalk.slate) }
+
+  var sheet = Picture(width + canvas.width, height + canvas.height, chalk.slate)
+  board.smear(edit sheet)
+  for row in Row.all {
+    board.caption(edit sheet, width, Int(row) * canvas.height, row.caption)
+  }
+
+  board.footer(edit sheet, height, victim)
   sheet
 }

@@ -29,9 +29,9 @@ test "a loop's last frame leads into its first like any other" (seed: Int, cut: 
 
 test "each cell of the sheet holds its own frame and nothing else" {
   victim = customer.visit(2, 40)
-  sheet = draw(victim)
+  sheet = draw(victim, :bare)
   slate = picture.to_pixel(chalk.slate)
-  expect (sheet.width, sheet.height) == (12 * 128, Row.all.size * 104)
+  expect (sheet.width, sheet.height) == (12 * 128, 12 * 104)
   for row in Row.all {
     for number in 0..12 {
       cell = frame(victim, row, number)
@@ -41,6 +41,18 @@ test "each cell of the sheet holds its own frame and nothing else" {
           expect is_blank == (cell.at(x, y) is none)
         }
       }
+    }
+  }
+}
+
+test "the chalkboard has the same sprites in the same places" {
+  victim = customer.visit(4, 40)
+  (bare, chalkboard) = (draw(victim, :bare), draw(victim, :chalkboard))
+  slate = picture.to_pixel(chalk.slate)
+  expect (chalkboard.width, chalkboard.height) == (13 * 128, 13 * 104)
+  for y in 0..bare.height {
+    for x in 0..bare.width {
+      if bare.at(x, y) != slate { expect chalkboard.at(x, y) == bare.at(x, y) }
     }
   }
 }

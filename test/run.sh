@@ -6,7 +6,7 @@ set -eu
 "$PROGRAM" 2 --cut 40 -o saved.ppm
 "$PROGRAM" 2 > printed.ppm
 cmp saved.ppm printed.ppm
-for other in '3' '2 --cut 41' '9223372036854775807' '-9223372036854775808'; do
+for other in '3' '2 --cut 41' '2 --bare' '9223372036854775807' '-9223372036854775808'; do
   "$PROGRAM" $other > other.ppm
   if cmp -s saved.ppm other.ppm; then echo "$other gave the same sheet"; exit 1; fi
 done
