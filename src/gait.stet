@@ -47,10 +47,10 @@ fn stagger(victim: Victim, gait: Gait, phase: F32) -> Pose {
   pose.hips.turn = tip(0, gait.stoop).times(pose.hips.turn).times(yaw(angle.cos() * 8))
   pose.flop = vec3(-pull.x.abs() * angle.cos() * 2, rock * 1.2, -gait.stoop * 0.2)
   pose.face = strain(victim, gait, lurch)
-  stance = poses.standing(pose.physique, pull).feet
   for side in Side.all {
     own_phase = shading.fract(phase + F32(Int(side)) / 2)
-    pose.feet[Int(side)] = step(stance[Int(side)], gait, side, own_phase, pull)
+    stance = poses.planted(pose.physique, side, pull)
+    pose.feet[Int(side)] = step(stance, gait, side, own_phase, pull)
     pose.reach(side, arm_swing(gait, side, own_phase, pull))
   }
 

@@ -1,5 +1,4 @@
 // Where a body's parts are at one instant.
-import arrays
 import shading { Vec3, vec3 }
 import ./balance { Lean }
 import ./customer { Physique }
@@ -39,15 +38,18 @@ pub fn standing(physique: Physique, pull: Vec3) -> Pose {
       at: vec3(pull.x * 2, physique.legs - pull.length() * 1.2, pull.z * 2.5),
     },
     head: tip(pull.x * 27, pull.z * 22),
-    feet: arrays.map([Side.left, Side.right], side => Foot {
-      at: vec3(F32(side.sign) * (hip_width(physique) + 1 + pull.x.abs() * 1.5), 0, 0),
-      toes_up: -pull.z * 45,
-    }),
+    feet: [planted(physique, :left, pull), planted(physique, :right, pull)],
     hands: [origin, origin],
   }
 
   for side in Side.all { pose.reach(side, vec3(3, -12, 2)) }
   pose
+}
+
+// He spreads his feet against a sideways pull, and rocks onto his heels or toes with any other.
+pub fn planted(physique: Physique, side: Side, pull: Vec3) -> Foot {
+  spread = hip_width(physique) + 1 + pull.x.abs() * 1.5
+  Foot { at: vec3(F32(side.sign) * spread, 0, 0), toes_up: -pull.z * 45 }
 }
 
 fn hip_width(physique: Physique) -> F32 { 1.2 + physique.belly * 0.33 }
