@@ -90,7 +90,7 @@ fn perch_in(view: Place, victim: Victim, pose: Pose, number: FrameNumber) -> Per
   }
 }
 
-// The outline of his head and hair on the screen, from its highest point to over the bare ear.
+// The outline of his head and hair on the screen, from a summit to over the bare ear.
 fn slope(view: Place, victim: Victim, pose: Pose) -> List<Vec3> {
   skull = view.times(pose.skull())
   sign = way(view, victim)
@@ -112,8 +112,19 @@ fn slope(view: Place, victim: Victim, pose: Pose) -> List<Vec3> {
     skull.at + Vec3.of(ray * (distance - 2), 0)
   })
 
-  summit = outline[..20].find_max_by(point => point.y) else panic("the outline has points")
-  copy outline[summit..]
+  copy outline[last_summit(outline)..]
+}
+
+// The highest point from which a hat can slide to the end with no real climb, so that it doesn't
+// go down one horn and up the other. The last few points are left for it to slide along.
+fn last_summit(outline: [Vec3]) -> Int {
+  var summit = outline.size - 7
+  for index in reverse 0..summit {
+    if outline[index].y < outline[summit].y - 4 { break }
+    if outline[index].y > outline[summit].y { summit = index }
+  }
+
+  summit
 }
 
 // The point that's `part` of the way along a path, by distance.

@@ -21,7 +21,14 @@ test "the hat starts slowly, goes off the bare side and ends on the ground" (
   hats = List.filled_by(12, number => dots_of(draw(victim, number), :hat))
   sign = F64(way(Canvas(figure.facing_across_patch(victim.customer.hairdo)).view, victim))
   expect (mean_column(hats[4]) - mean_column(hats[3])).abs() < 6
-  expect (mean_column(hats[9]) - mean_column(hats[3])) * sign > 6
+  expect (mean_column(hats[11]) - mean_column(hats[3])) * sign > 0
+  expect (mean_column(hats[11]) - 64) * sign > 0
   expect mean_row(hats[3]) < mean_row(hats[9]) < mean_row(hats[10]) < mean_row(hats[11])
   expect hats[11].last()?.row == 97
+}
+
+test "the hat doesn't climb the second of two towers" {
+  victim = customer.visit(each(-8, 2, 6), 0)
+  rows = List.filled_by(12, number => mean_row(dots_of(draw(victim, number), :hat)))
+  for number in 3..11 { expect rows[number + 1] > rows[number] - 2 }
 }
