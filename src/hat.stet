@@ -4,7 +4,7 @@ import shading { Vec3, mix, vec3 }
 import ./canvas { Canvas, Ink }
 import ./customer { Hat, Victim }
 import ./face { Face }
-import ./figure
+import ./figure { Ball }
 import ./hair { Side }
 import ./pose as poses { FrameNumber, Pose }
 import ./space { Place, nearest_int, tip }
@@ -71,7 +71,8 @@ fn way(view: Place, victim: Victim) -> F32 {
 fn perch_in(view: Place, victim: Victim, pose: Pose, number: FrameNumber) -> Perch {
   sign = way(view, victim)
   head = view.transform_point(pose.skull().at)
-  path = slope(view, victim, pose)
+  balls = silhouette(view, victim, pose)
+  path = slope(balls, head, sign)
   edge = point_along(path, 1)
   match number {
     0 => Perch { at: head + vec3(sign * 15, -17, 4), tilt: sign * 10 }
@@ -81,7 +82,7 @@ fn perch_in(view: Place, victim: Victim, pose: Pose, number: FrameNumber) -> Per
       fall = point_along(path, min(part + 0.12, 1)) - point_along(path, max(part - 0.12, 0))
       steepness = (-fall.y).atan2(fall.x * sign).to_degrees().clamp(-20, 65)
       Perch {
-        at: point_along(path, part),
+        at: settled(point_along(path, part), balls),
         tilt: sign * mix(steepness * min(0.15 + part * 3, 0.75), 75, part * part),
       }
     }
@@ -90,29 +91,38 @@ fn perch_in(view: Place, victim: Victim, pose: Pose, number: FrameNumber) -> Per
   }
 }
 
-// The outline of his head and hair on the screen, from a summit to over the bare ear.
-fn slope(view: Place, victim: Victim, pose: Pose) -> List<Vec3> {
+// His head and each puff of his hair, flattened onto the screen.
+fn silhouette(view: Place, victim: Victim, pose: Pose) -> List<Ball> {
   skull = view.times(pose.skull())
-  sign = way(view, victim)
-  puffs = victim.haircut.remaining.flat_map(lock => lock.puffs.map(figure.ball_of))
-  centres = puffs.map(puff => skull.turn.rotate(puff.at).xy())
+  var balls = victim.haircut.remaining.flat_map(lock => lock.puffs.map(figure.ball_of))
+  balls.push(Ball { at: space.origin, radius: head_radius })
+  balls.map(ball => Ball { ..ball, at: Vec3.of(skull.transform_point(ball.at).xy(), 0) })
+}
+
+// The outline of the silhouette as seen from inside his head, from a summit to over the bare ear.
+fn slope(balls: [Ball], head: Vec3, sign: F32) -> List<Vec3> {
   outline = List.filled_by(36, i => {
     angle = F32(i * 4 - 60).to_radians()
     ray = shading.vec2(sign * angle.sin(), angle.cos())
-
-    // The brim sinks in a little.
-    var distance = head_radius
-    for index, centre in centres {
-      radius = puffs[index].radius
-      if ray.cross(centre).abs() < radius + 0.8 {
-        distance = max(distance, ray.dot(centre) + radius)
+    var distance: F32 = 0
+    for ball in balls {
+      centre = (ball.at - head).xy()
+      if ray.cross(centre).abs() < ball.radius + 0.8 {
+        distance = max(distance, ray.dot(centre) + ball.radius)
       }
     }
 
-    skull.at + Vec3.of(ray * (distance - 2), 0)
+    Vec3.of(head.xy() + ray * (distance - 2), 0)  // The brim sinks in a little.
   })
 
   copy outline[last_summit(outline)..]
+}
+
+// The outline cuts across hollows, as under a ball on a stalk. This draws the hat into them.
+fn settled(at: Vec3, balls: [Ball]) -> Vec3 {
+  nearest = balls.min_by(ball => (ball.at - at).length() - ball.radius) else panic("he has a head")
+  gap = (nearest.at - at).length() - nearest.radius
+  at + (nearest.at - at).normalize_or_zero() * max(gap + 1, 0)
 }
 
 // The highest point from which a hat can slide to the end with no real climb, so that it doesn't

@@ -1,8 +1,7 @@
 import ./frames { dots, dots_of, mean_column, mean_row }
 import ./hair { Seconds }
 
-test "the hat stays in touch with his head or hair as it slides" (seed: Int, cut: Seconds) {
-  victim = customer.visit(seed, cut)
+fn expect_hat_in_touch(victim: Victim) {
   for number in 2..=9 {
     var bareheaded = Canvas(figure.facing_across_patch(victim.customer.hairdo))
     figure.draw_victim(edit bareheaded, victim, act(victim, number))
@@ -11,6 +10,14 @@ test "the hat stays in touch with his head or hair as it slides" (seed: Int, cut
       hat.any(felt => (felt.column - dot.column).abs() <= 1 and (felt.row - dot.row).abs() <= 1)
     })
   }
+}
+
+test "the hat stays in touch with his head or hair as it slides" (seed: Int, cut: Seconds) {
+  expect_hat_in_touch(customer.visit(seed, cut))
+}
+
+test "the hat follows the hollow under a ball on a stalk" {
+  expect_hat_in_touch(customer.visit(22, 58))
 }
 
 test "the hat starts slowly, goes off the bare side and ends on the ground" (
