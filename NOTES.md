@@ -11,3 +11,14 @@
 4. Frames line up evenly: they're all one size, on one ground line, and none is cut off or spills into another.
 5. Walks and runs loop cleanly.
 6. The same seed and moment always give the same sheet.
+
+## Other rules that a user would notice
+- The clippers take two of his 120 locks each second, whole and from the root, and leave stubble.
+- They go from ear to ear, from brow to nape or from nape to brow, always a little askew, and reach the style's showiest part last.
+- Uncut hair is the same on both sides, so he doesn't lean sideways at 0 seconds. A style that sticks out in front or behind still tips him.
+- A towel hangs over his left shoulder, so his two side views differ even when he's uncut or bald.
+- The side views are turned 30 degrees toward the viewer, so that a sideways lean shows in them.
+- A moustache is never shaved, and weighs nothing.
+- He goes through every row whatever the moment, so a bald man still combs and an uncut one still weeps.
+- The barber is always the same man, and the heap at his feet is the hair that he has cut.
+- The sheet isn't printed to a terminal. With no `-o` there, the command is refused.
