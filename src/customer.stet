@@ -21,8 +21,10 @@ pub table Nose | radius: F32 | length: F32 {
 
 pub type Hat = bowler | topper | boater | bobble
 
-// Sticks of chalk, as 0xrrggbb.
-pub data Colours { hair: u32, skin: u32, shirt: u32, trousers: u32, hat: u32 }
+// A stick of chalk, as 0xrrggbb. It has enough green that its faintest stroke shows on the slate.
+pub type Stick = u32 where it <= 0xffffff and ((it >> 8) & 255) >= 0x60
+
+pub data Colours { hair: Stick, skin: Stick, shirt: Stick, trousers: Stick, hat: Stick }
 
 pub data Looks {
   physique: Physique,
@@ -62,14 +64,14 @@ const surnames: List<Text> = [
   "RAMOS", "SANTOSO", "TRAN", "UNDERHILL", "VARGAS", "WIGMORE", "YILMAZ",
 ]
 
-const skin_colours: [u32] = [0xf6cfb2, 0xeab891, 0xd59e74, 0xb98260, 0x9d6c52]
+const skin_colours: [Stick] = [0xf6cfb2, 0xeab891, 0xd59e74, 0xb98260, 0x9d6c52]
 
 // These go around the colour wheel, so that those far apart in the list stand out from each other.
-const bright_colours: [u32] = [
+const bright_colours: [Stick] = [
   0xf0786e, 0xf79d4d, 0xf3d765, 0x9ed67f, 0x6ed3c4, 0x7db5f2, 0xb79bf0, 0xf291c4,
 ]
 
-const trouser_colours: [u32] = [0x7f9cc9, 0xb3a584, 0x9aa6ad, 0xb2869b, 0x86ab94]
+const trouser_colours: [Stick] = [0x7f9cc9, 0xb3a584, 0x9aa6ad, 0xb2869b, 0x86ab94]
 
 fn walk_in(seed: Int) -> Customer {
   var rng = random.new(seed)

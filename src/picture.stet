@@ -29,6 +29,14 @@ pub fn Picture.at(self, x: Int, y: Int) -> Pixel {
 pub fn Picture.set(edit self, x: Int, y: Int, shade: Rgb) {
   require 0 <= x < @width, 0 <= y < @height
 
+  claim @width == old @width and @height == old @height
+  claim every row in 0..@height {
+    every column in 0..@width {
+      @at(column, row)
+        == if column == x and row == y { to_pixel(shade) } else { (old self).at(column, row) }
+    }
+  }
+
   @pixels[y * @width + x] = to_pixel(shade)
 }
 
