@@ -48,11 +48,17 @@ pub fn frame(victim: Victim, row: Row, number: FrameNumber) -> Canvas {
   }
 }
 
-pub fn draw(victim: Victim, backdrop: Backdrop) -> Picture {
+pub fn draw(victim: Victim, backdrop: Backdrop) -> Picture uses nothing {
+  claim if backdrop == :bare { is_bare_sheet(result, victim, cells_drawn: 144) }
+
   var sheet = blank(victim, backdrop)
-  for row in Row.all {
+  for done, row in Row.all {
+    invariant if backdrop == :bare { is_bare_sheet(sheet, victim, done * 12) }
+
     looks = if row == :barber { barber.looks(victim) } else { victim.customer.looks }
     for number in 0..frame_count {
+      invariant if backdrop == :bare { is_bare_sheet(sheet, victim, done * 12 + number) }
+
       (left, top) = (number * canvas.width, Int(row) * canvas.height)
       sprite = frame(victim, row, number)
       if backdrop == :chalkboard { board.dust(edit sheet, left, top, sprite, looks.colours) }
@@ -61,6 +67,18 @@ pub fn draw(victim: Victim, backdrop: Backdrop) -> Picture {
   }
 
   sheet
+}
+
+// There are 12 rows of 12 cells, each 128 by 104. Once a cell is drawn, it has the slate's colour
+// just where its own frame is empty. The numbers are README.md's, so that this checks the code's.
+spec fn is_bare_sheet(sheet: Picture, victim: Victim, cells_drawn: Int) -> Bool {
+  sheet.width == 12 * 128 and sheet.height == 12 * 104 and every y in 0..12 * 104 {
+    every x in 0..12 * 128 {
+      (row, number) = (y / 104, x / 128)
+      is_empty = frame(victim, Row.all[row], number).at(x % 128, y % 104) is none
+      chalk.is_key(sheet.at(x, y)) == (is_empty or row * 12 + number >= cells_drawn)
+    }
+  }
 }
 
 fn blank(victim: Victim, backdrop: Backdrop) -> Picture {
