@@ -103,13 +103,14 @@ fn joint(from: Vec3, to: Vec3, length: F32, bend: Vec3) -> Vec3 {
 // last.
 fn draw_towel(edit frame: Canvas, pose: Pose) {
   (top, girth) = (pose.physique.back, pose.physique.chest)
+  widest = max(girth, pose.physique.belly)  // The ends lie on a big belly, and not inside it.
   for x in [girth * 0.45, girth * 0.45 + 1.5] {
     towel = [
-      vec3(x, top - 8, girth),
+      vec3(x, top - 8, widest),
       vec3(x, top - 2.5, girth * 0.7),
       vec3(x, top, 0),
       vec3(x, top - 2.5, -girth * 0.7),
-      vec3(x, top - 9, -girth),
+      vec3(x, top - 9, -widest),
     ]
 
     frame.line(pose.hips, towel, :white, radius: 1.3)

@@ -1,4 +1,5 @@
 import ./canvas { Ink }
+import ./customer { Physique }
 import ./frames { Dot, difference, dots_of, mean_column, mean_depth }
 import ./hair { Seconds }
 
@@ -65,6 +66,22 @@ test "no frame going left is a flipped frame going right, even uncut or bald" (s
   for gait in Gait.all {
     left = draw(victim, gait, :left, F32(seed.floor_mod(12)) / 12)
     expect cycle(victim, gait, :right).all(right => difference(left, right, flip_b: true) > 10)
+  }
+}
+
+// The frame that comes nearest to a flip is the one half a cycle on, where his feet have swapped.
+fn expect_no_flip(victim: Victim, gait: Gait, number: Int) {
+  left = draw(victim, gait, :left, F32(number) / 12)
+  right = draw(victim, gait, :right, F32((number + 6) % 12) / 12)
+  expect difference(left, right, flip_b: true) > 10
+}
+
+// Seed 147 is a pear in stripes, whose towel used to sink into his belly.
+test "the towel tells his sides apart when his hair can't, whatever his physique" {
+  var victim = customer.visit(147, each(0, 60))
+  victim.customer.looks.physique = each(Physique.all)
+  for gait in Gait.all {
+    for number in 0..12 { expect_no_flip(victim, gait, number) }
   }
 }
 
