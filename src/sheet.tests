@@ -1,4 +1,4 @@
-import ./frames { difference, dots, dots_of }
+import ./frames { difference, dots, dots_of, mean_column }
 import ./hair { Seconds }
 
 const walks: List<Row> = [:walk_down, :walk_left, :walk_right, :walk_up]
@@ -53,6 +53,91 @@ test "the chalkboard has the same sprites in the same places" {
   for y in 0..bare.height {
     for x in 0..bare.width {
       if bare.at(x, y) != slate { expect chalkboard.at(x, y) == bare.at(x, y) }
+    }
+  }
+}
+
+// From here on, rows go by their numbers in README.md, as they do for a game.
+fn frames_in(victim: Victim, row: Int) -> List<Canvas> {
+  List.filled_by(12, number => frame(victim, Row.all[row], number))
+}
+
+test "each row holds the animation that README.md lists for it, in order" {
+  victim = customer.visit(9, 40)
+  for number in 0..12 {
+    phase = F32(number) / 12
+    listed = [
+      mirror.draw(victim, number),
+      gait.draw(victim, :walk, :down, phase),
+      gait.draw(victim, :walk, :left, phase),
+      gait.draw(victim, :walk, :right, phase),
+      gait.draw(victim, :walk, :up, phase),
+      gait.draw(victim, :run, :down, phase),
+      gait.draw(victim, :run, :left, phase),
+      gait.draw(victim, :run, :right, phase),
+      gait.draw(victim, :run, :up, phase),
+      comb_over.draw(victim, number),
+      hat.draw(victim, number),
+      barber.draw(victim, number),
+    ]
+
+    for row, expected in listed { expect frame(victim, Row.all[row], number) == expected }
+  }
+}
+
+test "each caption is beside its own row" {
+  captions = [
+    "THE MIRROR", "WALK DOWN", "WALK LEFT", "WALK RIGHT", "WALK UP", "RUN DOWN", "RUN LEFT",
+    "RUN RIGHT", "RUN UP", "COMB OVER", "THE HAT", "THE BARBER",
+  ]
+
+  var expected = Picture(13 * 128, 13 * 104, chalk.slate)
+  board.smear(edit expected)
+  for row, words in captions { board.caption(edit expected, 12 * 128, row * 104, words) }
+  sheet = draw(customer.visit(9, 40), :chalkboard)
+  for y in 0..12 * 104 {
+    for x in 12 * 128..13 * 128 { expect sheet.at(x, y) == expected.at(x, y) }
+  }
+}
+
+test "the mirror, the hat and the clippers are each in their own row" (
+  seed: Int,
+  cut: Seconds,
+  number: FrameNumber,
+) {
+  victim = customer.visit(seed, cut)
+  for row in 0..12 {
+    drawn = frame(victim, Row.all[row], number)
+    expect dots_of(drawn, :glass).is_empty() == (row != 0)
+    expect dots_of(drawn, :hat).is_empty() == (row != 10)
+    expect dots_of(drawn, :steel).is_empty() == (row != 11)
+  }
+}
+
+test "his nose points the way that the row goes" (seed: Int, cut: Seconds, number: FrameNumber) {
+  victim = customer.visit(seed, cut)
+  for first in [1, 5] {
+    views = List.filled_by(4, i => frame(victim, Row.all[first + i], number))
+    [down, left, right, up] = views.map(view => dots_of(view, :nose)) else panic("there are four")
+    expect not down.is_empty() and up.is_empty()
+    expect mean_column(left) < mean_column(dots_of(views[1], :shirt))
+    expect mean_column(right) > mean_column(dots_of(views[2], :shirt))
+  }
+}
+
+test "moved 2 pixels a frame at a walk and 4 at a run, his feet don't skid" (
+  seed: Int,
+  cut: Seconds,
+) {
+  victim = customer.visit(seed, cut)
+  for (row, speed) in [(2, -2), (3, 2), (6, -4), (7, 4)] {
+    soles = frames_in(victim, row).map(drawn => {
+      mean_column(dots_of(drawn, :leather).filter(dot => dot.row == 97))
+    })
+
+    // In these frames, one foot is on the ground. Rounding may add a pixel at one end of it.
+    for number in [2, 3, 4, 8, 9, 10] {
+      expect (soles[number] + F64(speed) - soles[number - 1]).abs() <= 0.5
     }
   }
 }
