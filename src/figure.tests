@@ -1,4 +1,5 @@
-import ./frames { dots_of }
+import ./canvas { Ink }
+import ./frames { dots_of, mean_row }
 import ./pose as poses
 
 fn portrait(victim: Victim, facing_degrees: F32) -> Canvas {
@@ -12,6 +13,24 @@ test "the clippers turn hair into stubble" (seed: Int) {
   bald = portrait(customer.visit(seed, 60), 180)
   expect dots_of(uncut, :stubble).is_empty() and dots_of(uncut, :hair).size > 400
   expect dots_of(bald, :stubble).size > 150 and dots_of(bald, :hair).is_empty()
+}
+
+test "from the top down, he's hair, nose, shirt, trousers and shoes" (seed: Int) {
+  frame = portrait(customer.visit(seed, 0), 0)
+  parts = [Ink.hair, :nose, :shirt, :trousers, :leather].map(ink => dots_of(frame, ink))
+  for i in 1..parts.size { expect mean_row(parts[i - 1]) < mean_row(parts[i]) }
+
+  // His sleeves stop short of his legs, and his trousers short of his shoulders.
+  (shirt, trousers) = (parts[2], parts[3])
+  expect shirt.all(dot => F64(dot.row) < mean_row(trousers))
+  expect trousers.all(dot => F64(dot.row) > mean_row(shirt))
+}
+
+test "the towel hangs over his left shoulder" (seed: Int) {
+  var victim = customer.visit(seed, 60)
+  victim.customer.looks.has_stripes = false
+  towel = dots_of(portrait(victim, 180), :white)  // From behind, his left is on our left.
+  expect towel.size > 10 and towel.all(dot => dot.column < 64)
 }
 
 test "a limb bends when it has slack, and stretches when it hasn't" {

@@ -1,3 +1,5 @@
+import ./canvas { Ink }
+import ./customer { Colours }
 import ./frames { difference, dots, dots_of, mean_column }
 import ./hair { Seconds }
 
@@ -138,6 +140,37 @@ test "moved 2 pixels a frame at a walk and 4 at a run, his feet don't skid" (
     // In these frames, one foot is on the ground. Rounding may add a pixel at one end of it.
     for number in [2, 3, 4, 8, 9, 10] {
       expect (soles[number] + F64(speed) - soles[number - 1]).abs() <= 0.5
+    }
+  }
+}
+
+fn recoloured(colours: Colours, ink: Ink) -> Colours {
+  match ink {
+    :hair => Colours { ..colours, hair: 0x00ff00 }
+    :skin => Colours { ..colours, skin: 0x00ff00 }
+    :shirt => Colours { ..colours, shirt: 0x00ff00 }
+    :trousers => Colours { ..colours, trousers: 0x00ff00 }
+    :hat => Colours { ..colours, hat: 0x00ff00 }
+    else => panic("the customer doesn't choose that colour")
+  }
+}
+
+test "each of his colours goes on its own part of him, and of the barber's row only on the heap" {
+  var victim = customer.visit(9, 40)
+  before = draw(victim, :bare)
+  ink = each(Ink.hair, :skin, :shirt, :trousers, :hat)
+  victim.customer.looks.colours = recoloured(victim.customer.looks.colours, ink)
+  after = draw(victim, :bare)
+  for row in 0..12 {
+    for number, drawn in frames_in(victim, row) {
+      for dot in dots(drawn) {
+        // A nose is reddened skin, and stubble is skin with bristles of hair.
+        if dot.ink == :stubble and ink is :hair | :skin { continue }
+        is_that_part = dot.ink == ink or (dot.ink == :nose and ink == :skin)
+        (x, y) = (number * 128 + dot.column, row * 104 + dot.row)
+        has_changed = after.at(x, y) != before.at(x, y)
+        expect has_changed == (is_that_part and (row != 11 or ink == :hair))
+      }
     }
   }
 }
