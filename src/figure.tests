@@ -1,6 +1,8 @@
 import ./canvas { Ink }
-import ./frames { dots_of, mean_row }
+import ./frames { dots, dots_of, mean_row }
+import ./heads
 import ./pose as poses
+import ./styles { Style }
 
 fn portrait(victim: Victim, facing_degrees: F32) -> Canvas {
   var frame = Canvas(facing_degrees)
@@ -13,6 +15,47 @@ test "the clippers turn hair into stubble" (seed: Int) {
   bald = portrait(customer.visit(seed, 60), 180)
   expect dots_of(uncut, :stubble).is_empty() and dots_of(uncut, :hair).size > 400
   expect dots_of(bald, :stubble).size > 150 and dots_of(bald, :hair).is_empty()
+}
+
+// Shows him at each second in turn, in one pose, so that only the haircut differs.
+test "a second more of the clippers adds no hair, and changes nothing but hair and scalp" (
+  seed: Int,
+  quarter_turns: u8,
+) {
+  degrees = F32(quarter_turns % 4) * 90
+  var before = portrait(customer.visit(seed, 0), degrees)
+  for cut in 1..=60 {
+    after = portrait(customer.visit(seed, cut), degrees)
+    for dot in dots(after) {
+      earlier = before.at(dot.column, dot.row) else panic("something has grown")
+      if dot.ink == :hair { expect earlier.ink == :hair and earlier.depth >= dot.depth }
+    }
+
+    for dot in dots(before) {
+      later = after.at(dot.column, dot.row)?.ink
+      expect later == dot.ink or dot.ink == :hair or (dot.ink == :skin and later == :stubble)
+    }
+
+    before = after
+  }
+}
+
+test "at every second, he's drawn with just the hair and stubble that the model has" {
+  for style in Style.all {
+    seed = List
+        .filled_by(100, i => i)
+        .first_where(seed => customer.visit(seed, 0).customer.style == style)
+      else panic("every style turns up")
+    for cut in 0..=60 {
+      var victim = customer.visit(seed, cut)
+      victim.customer.looks.has_moustache = false
+      pose = poses.standing(victim.customer.looks.physique, space.origin)
+      degrees = F32(cut % 4) * 90
+      frame = portrait(victim, degrees)
+      heads.expect_hair(frame, degrees, victim, pose)
+      heads.expect_patch(frame, degrees, victim, pose)
+    }
+  }
 }
 
 test "from the top down, he's hair, nose, shirt, trousers and shoes" (seed: Int) {

@@ -1,0 +1,64 @@
+// A slow, plain check of a drawn head against the haircut, for the other tests.
+import shading { Vec3, vec3 }
+import ./canvas { Canvas }
+import ./customer { Victim }
+import ./frames { Dot, dots }
+import ./hair { Spot }
+import ./pose { Pose }
+import ./space
+
+// A man who faces `degrees` to the right of us. This doesn't use the frame's own view, which it
+// would then share a flip with.
+data Bearings { left: Vec3, forward: Vec3 }
+
+fn bearings(degrees: F32) -> Bearings {
+  angle = degrees.to_radians()
+  Bearings { left: vec3(angle.cos(), 0, -angle.sin()), forward: vec3(angle.sin(), 0, angle.cos()) }
+}
+
+// Where a spot on his head is, as a column, a row and a depth.
+fn seen_at(spot: Spot, pose: Pose, facing: Bearings) -> Vec3 {
+  at = pose.skull().transform_point(vec3(F32(spot.left), F32(spot.up), F32(spot.forward)) / 10)
+  turned = facing.left * at.x + facing.forward * at.z
+  vec3(63.5 + turned.x, 97.5 - at.y, turned.z)
+}
+
+fn distance(dot: Dot, at: Vec3) -> F32 { (vec3(F32(dot.column), F32(dot.row), dot.depth) - at).length() }
+
+// There's stubble just where locks were shaved.
+pub fn expect_patch(frame: Canvas, degrees: F32, victim: Victim, pose: Pose) {
+  facing = bearings(degrees)
+  middle = seen_at(Spot { left: 0, up: 0, forward: 0 }, pose, facing)
+  roots = victim.haircut.shaved.map(lock => seen_at(lock.root, pose, facing))
+  for dot in in_person(frame) {
+    if dot.ink == :stubble { expect roots.any(root => distance(dot, root) < 2.3) }
+    if dot.ink == :skin and distance(dot, middle) < 10.05 {
+      expect roots.all(root => distance(dot, root) > 2.2)
+    }
+  }
+}
+
+// Every puff that's left is drawn, unless something is in front of it, and there's no other hair.
+// He mustn't have a moustache.
+pub fn expect_hair(frame: Canvas, degrees: F32, victim: Victim, pose: Pose) {
+  facing = bearings(degrees)
+  puffs = victim.haircut.remaining.flat_map(lock => lock.puffs).map(puff => {
+    at = vec3(F32(puff.at.left), F32(puff.at.up), F32(puff.at.forward)) / 10
+    swing = pose.flop.length() * (max(at.length() - 10, 0) / 20).powi(2)
+    (seen_at(puff.at, pose, facing), F32(puff.radius) / 10, swing)
+  })
+
+  for dot in in_person(frame) {
+    if dot.ink != :hair { continue }
+    expect puffs.any(((at, radius, swing)) => distance(dot, at) < radius + swing + 0.01)
+  }
+
+  for (at, radius, swing) in puffs {
+    if radius < swing + 0.8 { continue }  // It may have swung clear of this pixel.
+    nearest = frame.at(space.nearest_int(at.x), space.nearest_int(at.y))
+    expect nearest is some(dab) and dab.depth > at.z - swing
+  }
+}
+
+// This leaves out his reflection.
+fn in_person(frame: Canvas) -> List<Dot> { dots(frame).filter(dot => dot.depth > -50) }
