@@ -1,5 +1,6 @@
 import ./frames { dots_of }
 import ./hair { Seconds }
+import ./heads
 
 // How far past the middle of the head the end of the furthest lock is.
 fn furthest(victim: Victim, number: FrameNumber) -> F32 {
@@ -29,4 +30,16 @@ test "a bald man combs nothing" (seed: Int, number: FrameNumber) {
   var victim = customer.visit(seed, 60)
   victim.customer.looks.has_moustache = false
   expect dots_of(draw(victim, number), :hair).is_empty()
+}
+
+test "the patch stays put, and the hair starts and ends where it grew" (
+  seed: Int,
+  cut: Seconds,
+  number: FrameNumber,
+) {
+  victim = heads.without_moustache(seed, cut)
+  (frame, pose) = (draw(victim, number), act(victim, number))
+  degrees = figure.facing_across_patch(victim.customer.hairdo)
+  heads.expect_patch(frame, degrees, victim, pose)
+  if number is not 2..=8 { heads.expect_hair(frame, degrees, victim, pose) }
 }

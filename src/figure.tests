@@ -47,8 +47,7 @@ test "at every second, he's drawn with just the hair and stubble that the model 
         .first_where(seed => customer.visit(seed, 0).customer.style == style)
       else panic("every style turns up")
     for cut in 0..=60 {
-      var victim = customer.visit(seed, cut)
-      victim.customer.looks.has_moustache = false
+      victim = heads.without_moustache(seed, cut)
       pose = poses.standing(victim.customer.looks.physique, space.origin)
       degrees = F32(cut % 4) * 90
       frame = portrait(victim, degrees)

@@ -2,6 +2,8 @@ import ./canvas { Ink }
 import ./customer { Physique }
 import ./frames { Dot, difference, dots_of, mean_column, mean_depth }
 import ./hair { Seconds }
+import ./heads
+import ./pose { FrameNumber }
 
 fn cycle(victim: Victim, gait: Gait, facing: Facing) -> List<Canvas> {
   List.filled_by(12, i => draw(victim, gait, facing, F32(i) / 12))
@@ -61,6 +63,31 @@ test "the shaved patch stays on one side of his head whichever way he faces" (se
   }
 }
 
+// The angles are written out again, so that this checks the table of facings too.
+fn expect_same_head_all_ways(victim: Victim, gait: Gait, number: FrameNumber) {
+  phase = F32(number) / 12
+  pose = stagger(victim, gait, phase)
+  for (facing, degrees) in [
+    (Facing.down, 0),
+    (Facing.left, -60),
+    (Facing.right, 60),
+    (Facing.up, 180),
+  ] {
+    frame = draw(victim, gait, facing, phase)
+    heads.expect_patch(frame, F32(degrees), victim, pose)
+    heads.expect_hair(frame, F32(degrees), victim, pose)
+  }
+}
+
+test "the patch and the hair keep their places on his head whichever way he faces" (
+  seed: Int,
+  cut: Seconds,
+  gait: Gait,
+  number: FrameNumber,
+) {
+  expect_same_head_all_ways(heads.without_moustache(seed, cut), gait, number)
+}
+
 test "no frame going left is a flipped frame going right, even uncut or bald" (seed: Int) {
   victim = customer.visit(seed, each(0, 35, 60))
   for gait in Gait.all {
@@ -74,6 +101,24 @@ fn expect_no_flip(victim: Victim, gait: Gait, number: Int) {
   left = draw(victim, gait, :left, F32(number) / 12)
   right = draw(victim, gait, :right, F32((number + 6) % 12) / 12)
   expect difference(left, right, flip_b: true) > 10
+}
+
+test "no frame going left is a flipped frame going right, part way through" (
+  seed: Int,
+  cut: Seconds,
+  gait: Gait,
+) {
+  victim = customer.visit(seed, cut)
+  for number in 0..12 { expect_no_flip(victim, gait, number) }
+}
+
+test "no second of a haircut moves the patch or gives a flipped frame" {
+  cut = each(0..=60)
+  victim = heads.without_moustache(cut, cut)
+  for gait in Gait.all {
+    expect_same_head_all_ways(victim, gait, cut % 12)
+    expect_no_flip(victim, gait, cut % 12)
+  }
 }
 
 // Seed 147 is a pear in stripes, whose towel used to sink into his belly.

@@ -1,5 +1,6 @@
 import ./frames { dots, dots_of, mean_column, mean_row }
 import ./hair { Seconds }
+import ./heads
 
 fn expect_hat_in_touch(victim: Victim) {
   for number in 2..=9 {
@@ -38,4 +39,16 @@ test "the hat doesn't climb the second of two towers" {
   victim = customer.visit(each(-8, 2, 6), 0)
   rows = List.filled_by(12, number => mean_row(dots_of(draw(victim, number), :hat)))
   for number in 3..11 { expect rows[number + 1] > rows[number] - 2 }
+}
+
+test "the patch and the hair keep their places on his head" (
+  seed: Int,
+  cut: Seconds,
+  number: FrameNumber,
+) {
+  victim = heads.without_moustache(seed, cut)
+  (frame, pose) = (draw(victim, number), act(victim, number))
+  degrees = figure.facing_across_patch(victim.customer.hairdo)
+  heads.expect_patch(frame, degrees, victim, pose)
+  heads.expect_hair(frame, degrees, victim, pose)
 }

@@ -3,7 +3,7 @@ import shading { Vec3, vec3 }
 import ./canvas { Canvas }
 import ./customer { Victim }
 import ./frames { Dot, dots }
-import ./hair { Spot }
+import ./hair { Seconds, Spot }
 import ./pose { Pose }
 import ./space
 
@@ -23,7 +23,16 @@ fn seen_at(spot: Spot, pose: Pose, facing: Bearings) -> Vec3 {
   vec3(63.5 + turned.x, 97.5 - at.y, turned.z)
 }
 
-fn distance(dot: Dot, at: Vec3) -> F32 { (vec3(F32(dot.column), F32(dot.row), dot.depth) - at).length() }
+fn distance(dot: Dot, at: Vec3) -> F32 {
+  (vec3(F32(dot.column), F32(dot.row), dot.depth) - at).length()
+}
+
+// A customer whose only hair is on his scalp.
+pub fn without_moustache(seed: Int, cut: Seconds) -> Victim {
+  var victim = customer.visit(seed, cut)
+  victim.customer.looks.has_moustache = false
+  victim
+}
 
 // There's stubble just where locks were shaved.
 pub fn expect_patch(frame: Canvas, degrees: F32, victim: Victim, pose: Pose) {

@@ -1,4 +1,6 @@
 import ./frames { dots_of, mean_column }
+import ./hair { Seconds }
+import ./heads
 
 test "the mirror shows him the other way around" {
   for seed in 0..40 {
@@ -21,4 +23,16 @@ test "he's happy until he sees it, and ends in tears" (seed: Int) {
   victim = customer.visit(seed, 40)
   expect act(victim, 0).face.mouth == :smile and dots_of(draw(victim, 0), :water).is_empty()
   expect not dots_of(draw(victim, 11), :water).is_empty()
+}
+
+test "the patch and the hair keep their places on his head" (
+  seed: Int,
+  cut: Seconds,
+  number: FrameNumber,
+) {
+  victim = heads.without_moustache(seed, cut)
+  (frame, pose) = (draw(victim, number), act(victim, number))
+  degrees = F32(victim.customer.hairdo.first.sign) * 35
+  heads.expect_patch(frame, degrees, victim, pose)
+  heads.expect_hair(frame, degrees, victim, pose)
 }
