@@ -1,8 +1,10 @@
+import ./balance { Lean }
 import ./canvas { Ink }
 import ./customer { Physique }
 import ./frames { Dot, difference, dots_of, mean_column, mean_depth }
 import ./hair { Seconds }
 import ./heads
+import ./posture
 import ./pose { FrameNumber }
 
 fn cycle(victim: Victim, gait: Gait, facing: Facing) -> List<Canvas> {
@@ -138,5 +140,26 @@ test "he carries his head toward the hair all the way around" (seed: Int, cut: S
     if victim.lean.left.abs() >= 3 { expect spine.x * F32(victim.lean.left) > 0 }
     if victim.lean.forward.abs() >= 3 { expect spine.z * F32(victim.lean.forward) > 0 }
     if victim.lean.forward < 0 { expect pose.feet.any(foot => foot.toes_up > 0) }
+  }
+}
+
+test "he leans toward the hair in every frame of a walk or a run" (
+  seed: Int,
+  lean: Lean,
+  gait: Gait,
+) {
+  victim = customer.visit(seed, 40)
+  for number in 0..12 {
+    posture.expect_follows(victim, lean, laden => stagger(laden, gait, F32(number) / 12))
+  }
+}
+
+test "a bald man walks straight, and only stoops forward to run" (seed: Int) {
+  bald = customer.visit(seed, 60)
+  for number in 0..12 {
+    posture.expect_straight(stagger(bald, :walk, F32(number) / 12))
+    running = stagger(bald, :run, F32(number) / 12)
+    spine = running.skull().at - running.hips.at
+    expect spine.x.abs() < 0.001 and spine.z > 2
   }
 }

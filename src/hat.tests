@@ -1,6 +1,8 @@
+import ./balance { Lean }
 import ./frames { dots, dots_of, mean_column, mean_row }
 import ./hair { Seconds }
 import ./heads
+import ./posture
 
 fn expect_hat_in_touch(victim: Victim) {
   for number in 2..=9 {
@@ -51,4 +53,15 @@ test "the patch and the hair keep their places on his head" (
   degrees = figure.facing_across_patch(victim.customer.hairdo)
   heads.expect_patch(frame, degrees, victim, pose)
   heads.expect_hair(frame, degrees, victim, pose)
+}
+
+test "he leans toward the hair in every frame, and stands straight when he's bald" (
+  seed: Int,
+  lean: Lean,
+) {
+  (victim, bald) = (customer.visit(seed, 40), customer.visit(seed, 60))
+  for number in 0..12 {
+    posture.expect_follows(victim, lean, laden => act(laden, number))
+    posture.expect_straight(act(bald, number))
+  }
 }

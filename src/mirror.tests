@@ -1,6 +1,8 @@
+import ./balance { Lean }
 import ./frames { dots_of, mean_column }
 import ./hair { Seconds }
 import ./heads
+import ./posture
 
 test "the mirror shows him the other way around" {
   for seed in 0..40 {
@@ -35,4 +37,15 @@ test "the patch and the hair keep their places on his head" (
   degrees = F32(victim.customer.hairdo.first.sign) * 35
   heads.expect_patch(frame, degrees, victim, pose)
   heads.expect_hair(frame, degrees, victim, pose)
+}
+
+test "he leans toward the hair in every frame, and stands straight when he's bald" (
+  seed: Int,
+  lean: Lean,
+) {
+  (victim, bald) = (customer.visit(seed, 40), customer.visit(seed, 60))
+  for number in 0..12 {
+    posture.expect_follows(victim, lean, laden => act(laden, number))
+    posture.expect_straight(act(bald, number))
+  }
 }

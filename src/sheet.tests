@@ -1,5 +1,6 @@
+import ./balance { Lean }
 import ./canvas { Ink }
-import ./customer { Colours }
+import ./customer { Colours, Physique }
 import ./frames { difference, dots, dots_of, mean_column }
 import ./hair { Seconds }
 
@@ -21,7 +22,7 @@ test "every frame is clear of its edges, and stands on the same ground" (seed: I
 
 test "a loop's last frame leads into its first like any other" (seed: Int, cut: Seconds) {
   victim = customer.visit(seed, cut)
-  for row in walks + runs {
+  for row in walks + runs + [Row.barber] {
     cycle = List.filled_by(12, number => frame(victim, row, number))
     steps = List.filled_by(12, i => difference(cycle[i], cycle[(i + 1) % 12]))
     expect steps.all(step => step > 0)
@@ -141,6 +142,53 @@ test "moved 2 pixels a frame at a walk and 4 at a run, his feet don't skid" (
     for number in [2, 3, 4, 8, 9, 10] {
       expect (soles[number] + F64(speed) - soles[number - 1]).abs() <= 0.5
     }
+  }
+}
+
+// How far the top of a bald head is to the right of where he stands.
+fn crown_offset(drawn: Canvas) -> F64 {
+  scalp = dots_of(drawn, :stubble).filter(dot => dot.depth > -50)  // Not in the mirror.
+  mean_column(scalp.filter(dot => dot.row <= scalp[0].row + 1)) - 63.5
+}
+
+// His hand or his hat is on top of his head in these frames.
+fn is_crown_covered(row: Int, number: Int) -> Bool {
+  (row == 9 and number is 1..=3) or (row == 10 and number is 2..=8)
+}
+
+test "a bald man is drawn with his head over his feet" {
+  var bald = customer.visit(each(0, 3), 60)
+  bald.customer.looks.physique = each(Physique.all)
+
+  // Rows 6 and 7 show the stoop of his run from the side.
+  for row in [0, 1, 2, 3, 4, 5, 8, 9, 10] {
+    for number, drawn in frames_in(bald, row) {
+      if not is_crown_covered(row, number) { expect crown_offset(drawn).abs() <= 1 }
+    }
+  }
+}
+
+test "a lean shows in every row that he's in" {
+  // He's bald, so that no hair hides his head, and is made to lean anyway.
+  bald = customer.visit(9, 60)
+  way = each(-1, 1)
+  sideways = Victim { ..bald, lean: Lean { left: 20 * way, forward: 0 } }
+  forward = Victim { ..bald, lean: Lean { left: 0, forward: 20 * way } }
+  for row in 0..11 {
+    // The side views show a forward lean best. His left is on our right unless he has his back to
+    // us.
+    laden = if row is 2 | 3 | 6 | 7 { forward } else { sideways }
+    to_our_right = F64(if row is 2 | 4 | 6 | 8 { -way } else { way })
+    (leaning, straight) = (frames_in(laden, row), frames_in(bald, row))
+    var shifts = List<F64>()
+    for number in 0..12 {
+      is_combed_over = row == 9 and number is 4..=8
+      if is_crown_covered(row, number) or is_combed_over { continue }
+      shifts.push((crown_offset(leaning[number]) - crown_offset(straight[number])) * to_our_right)
+    }
+
+    // A stagger hauls him almost upright once in each cycle.
+    expect shifts.all(shift => shift > 0) and shifts.sum() / F64(shifts.size) > 4
   }
 }
 
