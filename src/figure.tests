@@ -68,6 +68,12 @@ test "from the top down, he's hair, nose, shirt, trousers and shoes" (seed: Int)
   expect trousers.all(dot => F64(dot.row) > mean_row(shirt))
 }
 
+test "a moustache is never shaved" (seed: Int) {
+  var bald = customer.visit(seed, 60)
+  bald.customer.looks.has_moustache = true
+  expect dots_of(portrait(bald, 0), :hair).size > 10
+}
+
 test "the towel hangs over his left shoulder" (seed: Int) {
   var victim = customer.visit(seed, 60)
   victim.customer.looks.has_stripes = false

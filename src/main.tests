@@ -1,5 +1,5 @@
 // These tests run the real main on a simulated machine.
-import server/scenarios { CommandResult, read_file_bytes, run_command }
+import server/scenarios { CommandResult, read_file_bytes, run_command, start_command }
 
 fn with_tool(scene: fn()) { scenarios.run(main, autostart: false, scene) }
 
@@ -7,6 +7,21 @@ test "saves the sheet for that seed and moment" with scenarios {
   with_tool(() => {
     expect run_command("-7 --cut 25 --bare -o a.ppm") == CommandResult {}
     expect read_file_bytes("a.ppm") == sheet.draw(customer.visit(-7, 25), :bare).ppm()
+  })
+}
+
+test "with no options, it's a chalkboard and the power fails after 40 seconds" with scenarios {
+  with_tool(() => {
+    expect run_command("9 -o a.ppm") == CommandResult {}
+    expect read_file_bytes("a.ppm") == sheet.draw(customer.visit(9, 40), :chalkboard).ppm()
+  })
+}
+
+test "the sheet isn't printed to a terminal" with scenarios {
+  with_tool(() => {
+    tool = start_command("9", has_terminal: true)
+    expect tool.wait_for_exit(1s) == 2
+    expect not tool.terminal_output().contains("P6")
   })
 }
 
