@@ -33,8 +33,6 @@ pub fn draw(edit sheet: Picture, left: Size, top: Size, frame: Canvas, colours: 
   }
 
   for row in 0..canvas.height {
-    invariant is_drawn_up_to(0, row, sheet, old sheet, left, top, frame)
-
     for column in 0..canvas.width {
       invariant is_drawn_up_to(column, row, sheet, old sheet, left, top, frame)
 
