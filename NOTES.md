@@ -9,13 +9,15 @@
 2. Hair is heavy: he leans toward what's left of it, and stands straight when it's all gone.
 3. The shaved patch stays on the same side of his head whichever way he faces, and a left walk is never a flipped right walk.
 4. Frames line up evenly: they're all one size, on one ground line, and none is cut off or spills into another.
-5. Walks and runs loop cleanly.
+5. Walks, runs and the barber's row loop cleanly.
 6. The same seed and moment always give the same sheet.
+7. Each row shows what README.md lists for it, in the customer's own colours, and no sprite uses the colour of a bare sheet's background.
 
 ## Other rules that a user would notice
 - The clippers take two of his 120 locks each second, whole and from the root, and leave stubble.
 - They go from ear to ear, from brow to nape or from nape to brow, always a little askew, and reach the style's showiest part last.
 - Uncut hair is the same on both sides, so he doesn't lean sideways at 0 seconds. A style that sticks out in front or behind still tips him.
+- He stoops forward to run, bald or not, and the lean is added to that. He stands straight for the three frames in which a comb-over holds.
 - A towel hangs over his left shoulder, so his two side views differ even when he's uncut or bald.
 - The side views are turned 30 degrees toward the viewer, so that a sideways lean shows in them.
 - A moustache is never shaved, and weighs nothing.
