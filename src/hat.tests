@@ -43,6 +43,14 @@ test "the hat doesn't climb the second of two towers" {
   for number in 3..11 { expect rows[number + 1] > rows[number] - 2 }
 }
 
+test "the hat doesn't climb from a lone horn or ball up onto his scalp" {
+  victim = each(customer.visit(19, 58), customer.visit(294, 40), customer.visit(10, 57))
+  rows = List.filled_by(12, number => mean_row(dots_of(draw(victim, number), :hat)))
+  for number in 3..12 {
+    expect rows[2..number].all(earlier => rows[number] > earlier - 1)
+  }
+}
+
 test "the patch and the hair keep their places on his head" (
   seed: Int,
   cut: Seconds,
