@@ -37,6 +37,14 @@ test "the hat starts slowly, goes off the bare side and ends on the ground" (
   expect hats[11].last()?.row == 97
 }
 
+// This follows the brim, since the crown of a tall hat rises a little whenever it rocks upright.
+test "once he has put it on, the hat never goes up" (seed: Int, cut: Seconds) {
+  victim = customer.visit(seed, cut)
+  view = Canvas(figure.facing_across_patch(victim.customer.hairdo)).view
+  heights = List.filled_by(12, number => perch_in(view, victim, act(victim, number), number).at.y)
+  for number in 3..12 { expect heights[number] <= heights[number - 1] }
+}
+
 test "the hat doesn't climb the second of two towers" {
   victim = customer.visit(each(-8, 2, 6), 0)
   rows = List.filled_by(12, number => mean_row(dots_of(draw(victim, number), :hat)))
