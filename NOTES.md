@@ -20,6 +20,7 @@
 - He stoops forward to run, bald or not, and the lean is added to that. He stands straight for the three frames in which a comb-over holds.
 - A towel hangs over his left shoulder, so his two side views differ even when he's uncut or bald.
 - The side views are turned 30 degrees toward the viewer, so that a sideways lean shows in them.
+- The hat starts on top of the hair and drops off the bare side. It never slides uphill, so it goes level across a dip.
 - A moustache is never shaved, and weighs nothing.
 - He goes through every row whatever the moment, so a bald man still combs and an uncut one still weeps.
 - The barber is always the same man, and the heap at his feet is the hair that he has cut.

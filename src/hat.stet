@@ -82,7 +82,7 @@ fn perch_in(view: Place, victim: Victim, pose: Pose, number: FrameNumber) -> Per
       fall = point_along(path, min(part + 0.12, 1)) - point_along(path, max(part - 0.12, 0))
       steepness = (-fall.y).atan2(fall.x * sign).to_degrees().clamp(-20, 65)
       Perch {
-        at: settled(point_along(path, part), balls),
+        at: stops_along(path, balls)[number - 2],
         tilt: sign * mix(steepness * min(0.15 + part * 3, 0.75), 75, part * part),
       }
     }
@@ -118,6 +118,14 @@ fn slope(balls: [Ball], head: Vec3, sign: F32) -> List<Vec3> {
   copy outline[last_summit(outline)..]
 }
 
+// Where the hat is in each frame of its slide. Its brim bridges any dip that it would have to climb
+// out of, such as the one between a horn and his scalp.
+fn stops_along(path: [Vec3], balls: [Ball]) -> List<Vec3> {
+  var stops = slid.map(part => settled(point_along(path, part), balls))
+  for i in reverse 1..stops.size { stops[i - 1].y = max(stops[i - 1].y, stops[i].y) }
+  stops
+}
+
 // The outline cuts across hollows, as under a ball on a stalk. This draws the hat into them.
 fn settled(at: Vec3, balls: [Ball]) -> Vec3 {
   nearest = balls.min_by(ball => (ball.at - at).length() - ball.radius) else panic("he has a head")
@@ -125,8 +133,8 @@ fn settled(at: Vec3, balls: [Ball]) -> Vec3 {
   at + (nearest.at - at).normalize_or_zero() * max(gap + 1, 0)
 }
 
-// The highest point from which a hat can slide to the end with no real climb, so that it doesn't
-// go down one horn and up the other. The last few points are left for it to slide along.
+// The highest point from which a hat can slide to the end without crossing from one horn to the
+// other. The last few points are left for it to slide along.
 fn last_summit(outline: [Vec3]) -> Int {
   var summit = outline.size - 7
   for index in reverse 0..summit {
