@@ -36,3 +36,18 @@ pub fn difference(a: Canvas, b: Canvas, flip_b: Bool = false) -> Int {
 
   count
 }
+
+// The hair that isn't joined to his shirt by any chain of touching pixels.
+pub fn loose_hair(frame: Canvas) -> List<Dot> {
+  var is_joined = List.filled(canvas.width * canvas.height, false)
+  var pending = dots_of(frame, :shirt).map(dot => (dot.column, dot.row))
+  while pending.pop() is some((column, row)) {
+    if frame.at(column, row) is none or is_joined[row * canvas.width + column] { continue }
+    is_joined[row * canvas.width + column] = true
+    for down in -1..=1 {
+      for across in -1..=1 { pending.push((column + across, row + down)) }
+    }
+  }
+
+  dots_of(frame, :hair).filter(dot => not is_joined[dot.row * canvas.width + dot.column])
+}

@@ -1,7 +1,7 @@
 import ./balance { Lean }
 import ./canvas { Ink }
 import ./customer { Colours, Physique }
-import ./frames { difference, dots, dots_of, mean_column }
+import ./frames { difference, dots, dots_of, loose_hair, mean_column }
 import ./hair { Seconds }
 
 const walks: List<Row> = [:walk_down, :walk_left, :walk_right, :walk_up]
@@ -28,6 +28,12 @@ test "a loop's last frame leads into its first like any other" (seed: Int, cut: 
     expect steps.all(step => step > 0)
     expect steps[..11].any(step => steps[11] * 2 <= step * 3)
   }
+}
+
+test "the tip of a spike or a horn stays on as it's whipped, combed or shaken" {
+  expect loose_hair(frame(customer.visit(20, 59), :comb_over, 9)) == []
+  expect loose_hair(frame(customer.visit(8, 59), :comb_over, 3)) == []
+  expect loose_hair(frame(customer.visit(18, 52), :run_left, 2)) == []
 }
 
 test "each cell of the sheet holds its own frame and nothing else" {
