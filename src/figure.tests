@@ -1,5 +1,5 @@
 import ./canvas { Ink }
-import ./frames { dots, dots_of, mean_row }
+import ./frames { dots, dots_of, loose_hair, mean_row }
 import ./heads
 import ./pose as poses
 import ./styles { Style }
@@ -55,6 +55,29 @@ test "at every second, he's drawn with just the hair and stubble that the model 
       heads.expect_patch(frame, degrees, victim, pose)
     }
   }
+}
+
+type Swing = Int where -6 <= it <= 6
+
+// He's left with one lock, since its neighbours would hide a break in it.
+test "however a lock is swung or thinned, it's drawn in one piece with him" (
+  seed: Int,
+  which: u8,
+  degrees: u8,
+  swing: [Swing; 3],
+  is_thinned: Bool,
+) {
+  var victim = customer.visit(seed, 40)
+  victim.haircut.remaining = [victim.customer.hairdo.locks[Int(which) % 120]]
+  var pose = poses.standing(victim.customer.looks.physique, space.origin)
+  pose.flop = vec3(F32(swing[0]), F32(swing[1]), F32(swing[2]))
+  var frame = Canvas(F32(degrees))
+  draw_restyled(edit frame, victim, pose, (lock, index) => {
+    puff = ball_of(lock.puffs[index])
+    if is_thinned { Ball { ..puff, radius: 0.9 } } else { puff }
+  })
+
+  expect loose_hair(frame) == []
 }
 
 test "from the top down, he's hair, nose, shirt, trousers and shoes" (seed: Int) {

@@ -30,6 +30,15 @@ test "a loop's last frame leads into its first like any other" (seed: Int, cut: 
   }
 }
 
+test "no hair floats free of him in any row" (seed: Int, cut: Seconds, number: FrameNumber) {
+  victim = customer.visit(seed, cut)
+  for row in Row.all {
+    if row == :barber { continue }  // The hair there is on the ground.
+    loose = loose_hair(frame(victim, row, number))
+    expect loose.filter(dot => dot.depth > -50) == []  // The mirror's rim may cut off a reflection.
+  }
+}
+
 test "the tip of a spike or a horn stays on as it's whipped, combed or shaken" {
   expect loose_hair(frame(customer.visit(20, 59), :comb_over, 9)) == []
   expect loose_hair(frame(customer.visit(8, 59), :comb_over, 3)) == []
