@@ -123,10 +123,16 @@ fn draw_hair(edit frame: Canvas, haircut: Haircut, pose: Pose, restyle: fn(Lock,
   for lock in haircut.remaining {
     // A lock's streak depends on its root alone, so that it keeps it as the others are shaved.
     streak = shading.random(lock.root.left * 1000 + lock.root.forward) * 0.5 - 0.25
+    var thread = List<Vec3>()
     for index in 0..lock.puffs.size {
       puff = restyle(lock, index)
-      frame.ball(skull.transform_point(swung(puff.at, pose)), puff.radius, :hair, streak)
+      at = swung(puff.at, pose)
+      frame.ball(skull.transform_point(at), puff.radius, :hair, streak)
+      thread.push(at)
     }
+
+    // A thread through the puffs keeps the lock whole where it's thin or stretched.
+    frame.line(skull, thread, :hair)
   }
 }
 

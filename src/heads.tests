@@ -47,19 +47,21 @@ pub fn expect_patch(frame: Canvas, degrees: F32, victim: Victim, pose: Pose) {
   }
 }
 
-// Every puff that's left is drawn, unless something is in front of it, and there's no other hair.
-// He mustn't have a moustache.
+// Every puff that's left is drawn, unless something is in front of it, and there's no other hair
+// but the thread from each puff to the next. He mustn't have a moustache.
 pub fn expect_hair(frame: Canvas, degrees: F32, victim: Victim, pose: Pose) {
   facing = bearings(degrees)
-  puffs = victim.haircut.remaining.flat_map(lock => lock.puffs).map(puff => {
+  locks = victim.haircut.remaining.map(lock => lock.puffs.map(puff => {
     at = vec3(F32(puff.at.left), F32(puff.at.up), F32(puff.at.forward)) / 10
     swing = pose.flop.length() * (max(at.length() - 10, 0) / 20).powi(2)
     (seen_at(puff.at, pose, facing), F32(puff.radius) / 10, swing)
-  })
+  }))
 
+  puffs = locks.flat_map(lock => lock)
   for dot in in_person(frame) {
     if dot.ink != :hair { continue }
     expect puffs.any(((at, radius, swing)) => distance(dot, at) < radius + swing + 0.01)
+      or locks.any(lock => is_on_thread(dot, lock))
   }
 
   for (at, radius, swing) in puffs {
@@ -67,6 +69,19 @@ pub fn expect_hair(frame: Canvas, degrees: F32, victim: Victim, pose: Pose) {
     nearest = frame.at(space.nearest_int(at.x), space.nearest_int(at.y))
     expect nearest is some(dab) and dab.depth > at.z - swing
   }
+}
+
+// Each puff is a place, a radius and how far it may have swung. The thread is one pixel thick, so
+// it's at most half a diagonal from the middle of a pixel that shows it, and a little behind.
+fn is_on_thread(dot: Dot, puffs: [(Vec3, F32, F32)]) -> Bool {
+  for i in 1..puffs.size {
+    ((from, _, first_swing), (to, _, last_swing)) = (puffs[i - 1], puffs[i])
+    offset = vec3(F32(dot.column), F32(dot.row), dot.depth) - from
+    along = (offset.dot(to - from) / (to - from).length_squared()).clamp(0, 1)
+    if distance(dot, from.mix(to, along)) < 0.75 + max(first_swing, last_swing) { return true }
+  }
+
+  false
 }
 
 // This leaves out his reflection.
