@@ -34,3 +34,14 @@ test "a bad command line is refused, and saves nothing" with scenarios {
     }
   })
 }
+
+test "a seed that's out of range is sent to --help, which gives the range" with scenarios {
+  with_tool(() => {
+    for seed in ["9223372036854775808", "-9223372036854775809"] {
+      result = run_command("{seed} -o a.ppm")
+      expect result.exit_code == 2 and result.stderr.contains("out of range (see --help)")
+    }
+
+    expect run_command("--help").stdout.contains("from -2^63 to 2^63 - 1")
+  })
+}
