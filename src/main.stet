@@ -7,7 +7,7 @@ import ./sheet
 // Draws a PPM sprite sheet of a barber's customer, with the hair that he had left when the power
 // went out.
 data Options {
-  seed: Int,          // any whole number, which picks the customer
+  seed: Int,          // a whole number from -2^63 to 2^63 - 1, which picks the customer
   cut: Seconds = 40,  // when the power fails, from 0 to 60 seconds into the haircut
   bare: Bool,         // draw only the sprites, on one flat colour, for a game
   out: cli.File?,     // where to save the sheet, in place of standard output
