@@ -3,6 +3,8 @@
 ## Open questions about the spec
 - It doesn't say how the moment is given. Here a haircut takes 60 seconds, and the power fails after a whole number of them.
 - A chalkboard's dust is a nuisance in a game. So the sheet is a chalkboard by default, and `--bare` leaves out all but the sprites, which stay where they were.
+- Should a back tuft tip him backward even at a run? Here the run's stoop cancels most or all of that lean, so seed 85 at 51 seconds walks with his head 5 pixels behind his hips, and runs with it over them. The stoop could fade as the hair pulls him back.
+- Should an uncut or bald man act differently? Here the uncut one weeps at the mirror and combs all of his hair flat, and the bald one combs nothing. They could have rows of their own.
 
 ## Rules that must always hold
 1. A later power cut only ever removes more hair, and from the same customer.
@@ -24,4 +26,5 @@
 - A moustache is never shaved, and weighs nothing.
 - He goes through every row whatever the moment, so a bald man still combs and an uncut one still weeps.
 - The barber is always the same man, and the heap at his feet is the hair that he has cut.
+- The sheet is always a PPM, whatever the file is called, and it replaces any file of that name.
 - The sheet isn't printed to a terminal. With no `-o` there, the command is refused.
