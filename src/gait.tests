@@ -163,3 +163,21 @@ test "a bald man walks straight, and only stoops forward to run" (seed: Int) {
     expect spine.x.abs() < 0.001 and spine.z > 2
   }
 }
+
+// How many pixels his head is behind his hips in each frame, along the way that he's going.
+fn head_behind(victim: Victim, gait: Gait) -> List<F32> {
+  List.filled_by(12, number => -posture.spine(stagger(victim, gait, F32(number) / 12)).z)
+}
+
+test "a back tuft still tips him when he runs" {
+  (seed, cut) = each((85, 51), (145, 59), (23, 0))
+  victim = heads.without_moustache(seed, cut)
+  behind = head_behind(victim, :run)
+  for number, pixels in behind {
+    expect pixels > 0
+    expect_same_head_all_ways(victim, :run, number)  // All four runs draw his head there.
+  }
+
+  if seed == 85 { expect behind.sum() / 12 >= 3.8 }
+  if seed == 145 { expect victim.lean.forward == -10 }
+}

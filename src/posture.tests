@@ -4,7 +4,8 @@ import ./balance { Lean }
 import ./customer { Victim }
 import ./pose { Pose }
 
-fn spine(pose: Pose) -> Vec3 { pose.skull().at - pose.hips.at }
+// From the middle of his hips to the middle of his head.
+pub fn spine(pose: Pose) -> Vec3 { pose.skull().at - pose.hips.at }
 
 // Each part of the lean carries his head that way, from where it would be without that part.
 // `act` poses him for one frame.
