@@ -181,3 +181,50 @@ test "a back tuft still tips him when he runs" {
   if seed == 85 { expect behind.sum() / 12 >= 3.8 }
   if seed == 145 { expect victim.lean.forward == -10 }
 }
+
+// Only his physique and his lean decide where his head goes, so the next tests try all of them.
+fn built_like(physique: Physique) -> Victim {
+  var victim = customer.visit(85, 51)
+  victim.customer.looks.physique = physique
+  victim
+}
+
+test "from 10 degrees backward, he runs with his head behind his hips, much as he walks" {
+  var victim = built_like(each(Physique.all))
+  for left in -24..=24 {
+    for forward in -24..=-10 {
+      victim.lean = Lean { left, forward }
+      (walking, running) = (head_behind(victim, :walk), head_behind(victim, :run))
+      expect walking.all(pixels => pixels > 0) and running.all(pixels => pixels > 0)
+      expect running.sum() >= 0.75 * walking.sum()
+    }
+  }
+}
+
+test "each degree of backward lean takes his head further back, and never with a jump" {
+  var victim = built_like(each(Physique.all))
+  gait = each(Gait.all)
+  for left in -24..=24 {
+    for forward in -23..=0 {
+      victim.lean = Lean { left, forward }
+      before = head_behind(victim, gait)
+      victim.lean.forward -= 1
+      for number, pixels in head_behind(victim, gait) { expect 0 < pixels - before[number] < 1 }
+    }
+  }
+}
+
+test "a man who isn't pulled backward stoops a full 16 degrees to run" {
+  var victim = built_like(each(Physique.all))
+  up = vec3(0, 1, 0)
+  for left in -24..=24 {
+    for forward in 0..=24 {
+      victim.lean = Lean { left, forward }
+      for number in 0..12 {
+        walking = stagger(victim, :walk, F32(number) / 12).hips.turn.rotate(up)
+        running = stagger(victim, :run, F32(number) / 12).hips.turn.rotate(up)
+        expect (running - tip(0, 16).rotate(walking)).length() < 0.001
+      }
+    }
+  }
+}

@@ -207,6 +207,18 @@ test "a lean shows in every row that he's in" {
   }
 }
 
+test "a man who's back on his heels is drawn tipped backward, at a run as at a walk" {
+  var bald = customer.visit(9, 60)
+  bald.customer.looks.physique = each(Physique.all)
+  bald.lean = Lean { left: 0, forward: each(-10, -17, -24) }
+  for (walk, run, backward) in [(2, 6, 1), (3, 7, -1)] {
+    walking = frames_in(bald, walk).map(drawn => crown_offset(drawn) * F64(backward))
+    running = frames_in(bald, run).map(drawn => crown_offset(drawn) * F64(backward))
+    expect walking.all(pixels => pixels > 0) and running.all(pixels => pixels > 0)
+    expect running.sum() >= 0.75 * walking.sum()
+  }
+}
+
 fn recoloured(colours: Colours, ink: Ink) -> Colours {
   match ink {
     :hair => Colours { ..colours, hair: 0x00ff00 }
