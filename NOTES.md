@@ -3,7 +3,6 @@
 ## Open questions about the spec
 - It doesn't say how the moment is given. Here a haircut takes 60 seconds, and the power fails after a whole number of them.
 - A chalkboard's dust is a nuisance in a game. So the sheet is a chalkboard by default, and `--bare` leaves out all but the sprites, which stay where they were.
-- Should a back tuft tip him backward even at a run? Here the run's stoop cancels most or all of that lean, so seed 85 at 51 seconds walks with his head 5 pixels behind his hips, and runs with it over them. The stoop could fade as the hair pulls him back.
 - Should an uncut or bald man act differently? Here the uncut one weeps at the mirror and combs all of his hair flat, and the bald one combs nothing. They could have rows of their own.
 
 ## Rules that must always hold
@@ -14,12 +13,15 @@
 5. Walks, runs and the barber's row loop cleanly.
 6. The same seed and moment always give the same sheet.
 7. Each row shows what README.md lists for it, in the customer's own colours, and no sprite uses the colour of a bare sheet's background.
+8. A man whose hair has him back on his heels is tipped backward at a run as well as at a walk.
 
 ## Other rules that a user would notice
 - The clippers take two of his 120 locks each second, whole and from the root, and leave stubble.
 - They go from ear to ear, from brow to nape or from nape to brow, always a little askew, and reach the style's showiest part last.
 - Uncut hair is the same on both sides, so he doesn't lean sideways at 0 seconds. A style that sticks out in front or behind still tips him.
-- He stoops forward to run, bald or not, and the lean is added to that. He stands straight for the three frames in which a comb-over holds.
+- He stoops forward to run, bald or not, and the lean is added to that. The stoop gives way gradually to a backward lean, and more of that lean never puts his head further forward.
+- From 10 degrees backward, whatever his lean is sideways, the stoop is gone. His head is then behind his hips in every frame of a run, and on average at least three quarters as far as in his walk.
+- He stands straight for the three frames in which a comb-over holds.
 - A towel hangs over his left shoulder, so his two side views differ even when he's uncut or bald.
 - The side views are turned 30 degrees toward the viewer, so that a sideways lean shows in them.
 - The hat starts on top of the hair and drops off the bare side. It never slides uphill, so it goes level across a dip.

@@ -7,6 +7,9 @@ pub type Degrees = Int where -max_degrees <= it <= max_degrees
 // A negative `left` is to his right, and a negative `forward` is back onto his heels.
 pub data Lean { left: Degrees, forward: Degrees }
 
+// From this much lean he no longer counts as upright.
+pub const tipped_degrees = 10
+
 // His neck shrugs off about this much pull, and steadies hair that's within this offset of level.
 const neck_strength = 2_000_000
 const steady_offset = 25

@@ -71,7 +71,7 @@ pub fn footer(edit sheet: Picture, top: Int, victim: Victim) {
 }
 
 fn verdict(lean: Lean) -> Str {
-  if max(lean.left.abs(), lean.forward.abs()) < 10 { return "STILL UPRIGHT" }
+  if max(lean.left.abs(), lean.forward.abs()) < balance.tipped_degrees { return "STILL UPRIGHT" }
   if lean.left.abs() >= lean.forward.abs() {
     if lean.left > 0 { "LISTS TO PORT" } else { "LISTS TO STARBOARD" }
   } else {

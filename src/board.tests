@@ -6,6 +6,8 @@ test verdict {
   Lean { left: -20, forward: -3 } => "LISTS TO STARBOARD"
   Lean { left: 4, forward: 20 }   => "ON HIS TOES"
   Lean { left: 4, forward: -20 }  => "BACK ON HIS HEELS"
+  Lean { left: 4, forward: -10 }  => "BACK ON HIS HEELS"
+  Lean { left: 4, forward: -9 }   => "STILL UPRIGHT"
 }
 
 test "the longest footer fits on the board" {

@@ -1,6 +1,7 @@
 // Getting about under a load of hair.
 import math { pi, tau }
 import shading { Vec3, vec3 }
+import ./balance { Lean, tipped_degrees }
 import ./canvas { Canvas }
 import ./customer { Victim }
 import ./face { Face }
@@ -44,7 +45,8 @@ fn stagger(victim: Victim, gait: Gait, phase: F32) -> Pose {
   )
 
   pose.hips.at += vec3(pull.x * lurch * 3 + angle.sin() * 0.6, bounce(gait, angle), 0)
-  pose.hips.turn = tip(0, gait.stoop).times(pose.hips.turn).times(yaw(angle.cos() * 8))
+  pose.hips.turn =
+    tip(0, stoop(gait, victim.lean)).times(pose.hips.turn).times(yaw(angle.cos() * 8))
   pose.flop = vec3(-pull.x.abs() * angle.cos() * 2, rock * 1.2, -gait.stoop * 0.2)
   pose.face = strain(victim, gait, lurch)
   for side in Side.all {
@@ -55,6 +57,12 @@ fn stagger(victim: Victim, gait: Gait, phase: F32) -> Pose {
   }
 
   pose
+}
+
+// The stoop gives way to a backward pull, and is all gone once he's back on his heels.
+fn stoop(gait: Gait, lean: Lean) -> F32 {
+  backward = (-lean.forward).clamp(0, tipped_degrees)
+  gait.stoop * (1 - F32(backward) / F32(tipped_degrees))
 }
 
 fn bounce(gait: Gait, angle: F32) -> F32 {
