@@ -49,3 +49,19 @@ test "he leans toward the hair in every frame, and stands straight when he's bal
     posture.expect_straight(act(bald, number))
   }
 }
+
+// The mirror stands at a depth of -50, with the reflection behind it. Marks are in front of him.
+fn is_cracked(frame: Canvas) -> Bool { dots_of(frame, :white).any(dot => -52 < dot.depth < -48) }
+
+fn has_alarm(frame: Canvas) -> Bool { dots_of(frame, :yellow).any(dot => dot.depth > 0) }
+
+fn has_tears(frame: Canvas) -> Bool { not dots_of(frame, :water).is_empty() }
+
+test "an uncut man smiles at a whole mirror" {
+  uncut = customer.visit(each(11, 23), 0)
+  for number in 0..12 {
+    frame = draw(uncut, number)
+    expect not has_alarm(frame) and not is_cracked(frame) and not has_tears(frame)
+    expect act(uncut, number).face.mouth == :smile
+  }
+}
