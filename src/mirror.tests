@@ -1,5 +1,5 @@
 import ./balance { Lean }
-import ./frames { dots_of, mean_column }
+import ./frames { difference, dots_of, mean_column }
 import ./hair { Seconds }
 import ./heads
 import ./posture
@@ -64,4 +64,51 @@ test "an uncut man smiles at a whole mirror" {
     expect not has_alarm(frame) and not is_cracked(frame) and not has_tears(frame)
     expect act(uncut, number).face.mouth == :smile
   }
+}
+
+fn expect_grief_just_when_cut(seed: Int, cut: Seconds) {
+  victim = customer.visit(seed, cut)
+  for number in 0..12 {
+    frame = draw(victim, number)
+    expect has_alarm(frame) == (cut > 0 and number is 5 | 6)
+    expect is_cracked(frame) == (cut > 0 and number >= 6)
+    expect has_tears(frame) == (cut > 0 and number >= 9)
+  }
+}
+
+test "the mirror cracks and he weeps just when some hair has been cut" (seed: Int, cut: Seconds) {
+  expect_grief_just_when_cut(seed, 0)
+  expect_grief_just_when_cut(seed, cut)
+}
+
+test "every second of a haircut cracks the mirror, from the first" {
+  cut = each(1..=60)
+  expect_grief_just_when_cut(cut, cut)
+}
+
+test "an uncut man preens all through the row, and so does his reflection" (seed: Int) {
+  uncut = heads.without_moustache(seed, 0)
+  row = List.filled_by(12, number => draw(uncut, number))
+  reflections = row.map(frame => dots_of(frame, :skin).filter(dot => dot.depth < -50))
+  for number, frame in row {
+    look = act(uncut, number).face
+    expect look.mouth == :smile and look.eyes != :popping and look.worry == 0
+    expect dots_of(frame, :nose).any(dot => dot.depth < -50)
+    expect dots_of(frame, :hair).any(dot => dot.depth < -50)
+    if number == 0 { continue }
+    expect difference(frame, row[number - 1]) > 20
+    expect reflections[number] != reflections[number - 1]
+  }
+}
+
+test "an uncut man's hair tips him in every frame" (seed: Int, lean: Lean) {
+  uncut = customer.visit(seed, 0)
+  for number in 0..12 {
+    posture.expect_follows(uncut, lean, laden => act(laden, number))
+  }
+}
+
+test "an uncut man with a cockerel's tail has his head behind his hips" {
+  uncut = customer.visit(23, 0)
+  for number in 0..12 { expect posture.spine(act(uncut, number)).z < -3 }
 }
