@@ -3,7 +3,7 @@
 ## Open questions about the spec
 - It doesn't say how the moment is given. Here a haircut takes 60 seconds, and the power fails after a whole number of them.
 - A chalkboard's dust is a nuisance in a game. So the sheet is a chalkboard by default, and `--bare` leaves out all but the sprites, which stay where they were.
-- Should an uncut or bald man act differently? Here the uncut one weeps at the mirror and combs all of his hair flat, and the bald one combs nothing. They could have rows of their own.
+- Should an uncut or bald man act differently? Here the uncut one combs all of his hair flat, and the bald one combs nothing. They could have rows of their own.
 
 ## Rules that must always hold
 1. A later power cut only ever removes more hair, and from the same customer.
@@ -14,6 +14,7 @@
 6. The same seed and moment always give the same sheet.
 7. Each row shows what README.md lists for it, in the customer's own colours, and no sprite uses the colour of a bare sheet's background.
 8. A man whose hair has him back on his heels is tipped backward at a run as well as at a walk.
+9. The mirror cracks and he weeps just when some hair has been cut.
 
 ## Other rules that a user would notice
 - The clippers take two of his 120 locks each second, whole and from the root, and leave stubble.
@@ -26,7 +27,8 @@
 - The side views are turned 30 degrees toward the viewer, so that a sideways lean shows in them.
 - The hat starts on top of the hair and drops off the bare side. It never slides uphill, so it goes level across a dip.
 - A moustache is never shaved, and weighs nothing.
-- He goes through every row whatever the moment, so a bald man still combs and an uncut one still weeps.
+- At 0 seconds he admires himself through all 12 frames at the mirror, with no alarm, and no frame is the same as the one before. It still reflects him, and his hair still tips him.
+- An uncut man and a bald one both go through the comb-over and the hat.
 - The barber is always the same man, and the heap at his feet is the hair that he has cut.
 - The sheet is always a PPM, whatever the file is called, and it replaces any file of that name.
 - The sheet isn't printed to a terminal. With no `-o` there, the command is refused.

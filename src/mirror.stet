@@ -1,4 +1,5 @@
 // He opens his eyes, admires his good side, and then sees the other. The mirror can't take it.
+// An uncut man has two good sides, and goes on admiring them.
 import math { tau }
 import shading { Vec3, vec3 }
 import ./canvas { Canvas, Dab }
@@ -26,6 +27,8 @@ pub fn draw(victim: Victim, number: FrameNumber) -> Canvas {
   middle = vec3(toward * 41, in_view.y.round(), -50)
   draw_glass(edit frame, middle, seen_by_mirror, in_view)
   draw_stand(edit frame, middle)
+  if is_uncut(victim) { return frame }
+
   if number >= 6 { draw_crack(edit frame, middle) }
   if number is 5 | 6 {
     marks.draw(edit frame, :exclamation, vec3(toward * 14, middle.y + 22, 0))
@@ -34,7 +37,11 @@ pub fn draw(victim: Victim, number: FrameNumber) -> Canvas {
   frame
 }
 
+fn is_uncut(victim: Victim) -> Bool { victim.haircut.shaved.is_empty() }
+
 fn act(victim: Victim, number: FrameNumber) -> Pose {
+  if is_uncut(victim) and number >= 4 { return preen(victim, number) }
+
   bare = victim.customer.hairdo.first
   sign = F32(bare.sign)
   sag: F32 = if number < 5 { 0.55 } else if number == 5 { 0.3 } else { 0.45 + F32(number) * 0.04 }
@@ -75,9 +82,36 @@ fn act(victim: Victim, number: FrameNumber) -> Pose {
   pose
 }
 
+// He finds the other side just as good, plumps up his hair, and presents it to the mirror.
+fn preen(victim: Victim, number: FrameNumber) -> Pose {
+  near = victim.customer.hairdo.first
+  sign = F32(near.sign)
+  beat = F32(number % 2)
+  var pose = poses.standing(victim.customer.looks.physique, poses.pull_of(victim.lean) * 0.55)
+  pose.put_hands_on_hips()
+  if number < 6 {
+    pose.head = pose.head.times(yaw(-sign * (6 + beat * 24)))
+    pose.face = Face { mouth: :smile, gaze: vec3(sign, 0, 0) }
+  } else if number < 10 {
+    for side in Side.all {
+      pose.hands[Int(side)] =
+        pose.skull().transform_point(vec3(F32(side.sign) * 14, beat * 4 - 6, 3))
+    }
+
+    pose.flop = vec3(0, beat * 2.5, 0)
+    pose.face = Face { eyes: :shut, mouth: :smile }
+  } else {
+    pose.reach(near, vec3(10, beat * 5 - 2, 3))
+    pose.head = pose.head.times(yaw(sign * beat * 14))
+    pose.face = Face { mouth: :smile }
+  }
+
+  pose
+}
+
 fn draw_actor(edit frame: Canvas, victim: Victim, pose: Pose, number: FrameNumber) {
   figure.draw_victim(edit frame, victim, pose)
-  if number < 9 { return }
+  if is_uncut(victim) or number < 9 { return }
   for x in [F32(-5), 5] {
     tear = [face.on_face(x, -2), face.on_face(x, F32(5 - number))]
     frame.line(pose.skull(), tear, :water, radius: 0.9)
