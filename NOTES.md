@@ -1,9 +1,7 @@
 # Notes
 
 ## Open questions about the spec
-- It doesn't say how the moment is given. Here a haircut takes 60 seconds, and the power fails after a whole number of them.
-- A chalkboard's dust is a nuisance in a game. So the sheet is a chalkboard by default, and `--bare` leaves out all but the sprites, which stay where they were.
-- Should an uncut or bald man act differently? Here the uncut one combs all of his hair flat, and the bald one combs nothing. They could have rows of their own.
+None.
 
 ## Rules that must always hold
 1. A later power cut only ever removes more hair, and from the same customer.
