@@ -95,7 +95,7 @@ fn step(standing: Foot, gait: Gait, side: Side, phase: F32, pull: Vec3) -> Foot 
 }
 
 // How much this side has to be flung out to balance the other, from 0 to 1.
-fn lightness(side: Side, pull: Vec3) -> F32 { max(-F32(side.sign) * pull.x, 0) }
+pub fn lightness(side: Side, pull: Vec3) -> F32 { max(-F32(side.sign) * pull.x, 0) }
 
 fn arm_swing(gait: Gait, side: Side, phase: F32, pull: Vec3) -> Vec3 {
   angle = F32(tau) * phase
