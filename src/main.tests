@@ -47,12 +47,12 @@ test "a seed that's out of range is sent to --help, which gives the range" with 
   })
 }
 
-// The CRC-32 of the pixels in some rows of the sheet that's saved. A chalkboard's footer is row 12.
+// The CRC-32 of the pixels in some rows of the sheet that's saved. A chalkboard's footer is row 16.
 fn checksum_of_rows(arguments: Str, first: Int, last: Int) -> u32 {
   expect run_command("{arguments} -o a.ppm") == CommandResult {}
   file = read_file_bytes("a.ppm") else panic("the sheet wasn't saved")
-  cells = if arguments.contains("--bare") { 12 } else { 13 }
-  pixels = file.strip_prefix("P6\n{cells * 128} {cells * 104}\n255\n") else panic("wrong header")
+  (cells, rows) = if arguments.contains("--bare") { (12, 16) } else { (13, 17) }
+  pixels = file.strip_prefix("P6\n{cells * 128} {rows * 104}\n255\n") else panic("wrong header")
   row_bytes = cells * 128 * 104 * 3
   crc.crc32(0, pixels[first * row_bytes..(last + 1) * row_bytes])
 }
@@ -62,9 +62,11 @@ test "these rows stay the same, byte for byte" with scenarios {
   (arguments, first, last, checksum) = each(
     ("85 --cut 51 --bare", 0, 4, 0x81670ce3),    // pulled backward, above his runs
     ("85 --cut 51 --bare", 9, 11, 0xcd433b90),   // and below them
-    ("145 --cut 59", 12, 12, 0xb6b000fd),        // only just BACK ON HIS HEELS
+    ("145 --cut 59", 16, 16, 0x32368913),        // only just BACK ON HIS HEELS
     ("103 --cut 40 --bare", 0, 11, 0x059ad086),  // pulled forward
-    ("85 --cut 60", 0, 12, 0xe6fa10e8),          // bald
+    ("85 --cut 60", 0, 11, 0xeb347ccf),          // bald
+    ("85 --cut 60", 16, 16, 0x14942241),         // and his footer
+    ("9 --bare", 0, 11, 0xa066bfaa),             // pulled sideways
     ("11 --cut 0 --bare", 1, 4, 0xc066091f),     // uncut, walking
     ("11 --cut 0 --bare", 9, 11, 0xeb296e0b),    // and with the comb and the hat
     ("11 --cut 1 --bare", 0, 0, 0xb38be6e6),     // barely cut, and in tears

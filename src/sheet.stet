@@ -10,6 +10,7 @@ import ./hat
 import ./mirror
 import ./picture { Picture }
 import ./pose { FrameNumber, frame_count }
+import ./stand
 
 pub table Row | caption: Str {
   mirror      | "THE MIRROR"
@@ -24,6 +25,10 @@ pub table Row | caption: Str {
   comb_over   | "COMB OVER"
   hat         | "THE HAT"
   barber      | "THE BARBER"
+  stand_down  | "STAND DOWN"
+  stand_left  | "STAND LEFT"
+  stand_right | "STAND RIGHT"
+  stand_up    | "STAND UP"
 }
 
 // A chalkboard has one more column, for captions, and one more row, for its footer. They go on the
@@ -45,11 +50,15 @@ pub fn frame(victim: Victim, row: Row, number: FrameNumber) -> Canvas {
     :comb_over => comb_over.draw(victim, number)
     :hat => hat.draw(victim, number)
     :barber => barber.draw(victim, number)
+    :stand_down => stand.draw(victim, :down, number)
+    :stand_left => stand.draw(victim, :left, number)
+    :stand_right => stand.draw(victim, :right, number)
+    :stand_up => stand.draw(victim, :up, number)
   }
 }
 
 pub fn draw(victim: Victim, backdrop: Backdrop) -> Picture uses nothing {
-  claim if backdrop == :bare { is_bare_sheet(result, victim, cells_drawn: 144) }
+  claim if backdrop == :bare { is_bare_sheet(result, victim, cells_drawn: 192) }
 
   var sheet = blank(victim, backdrop)
   for done, row in Row.all {
@@ -69,10 +78,10 @@ pub fn draw(victim: Victim, backdrop: Backdrop) -> Picture uses nothing {
   sheet
 }
 
-// There are 12 rows of 12 cells, each 128 by 104. Once a cell is drawn, it has the slate's colour
+// There are 16 rows of 12 cells, each 128 by 104. Once a cell is drawn, it has the slate's colour
 // just where its own frame is empty. The numbers are README.md's, so that this checks the code's.
 spec fn is_bare_sheet(sheet: Picture, victim: Victim, cells_drawn: Int) -> Bool {
-  sheet.width == 12 * 128 and sheet.height == 12 * 104 and every y in 0..12 * 104 {
+  sheet.width == 12 * 128 and sheet.height == 16 * 104 and every y in 0..16 * 104 {
     every x in 0..12 * 128 {
       (row, number) = (y / 104, x / 128)
       is_empty = frame(victim, Row.all[row], number).at(x % 128, y % 104) is none

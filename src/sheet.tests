@@ -6,6 +6,7 @@ import ./hair { Seconds }
 
 const walks: List<Row> = [:walk_down, :walk_left, :walk_right, :walk_up]
 const runs: List<Row> = [:run_down, :run_left, :run_right, :run_up]
+const stands: List<Row> = [:stand_down, :stand_left, :stand_right, :stand_up]
 
 test "every frame is clear of its edges, and stands on the same ground" (seed: Int, cut: Seconds) {
   victim = customer.visit(seed, cut)
@@ -22,7 +23,7 @@ test "every frame is clear of its edges, and stands on the same ground" (seed: I
 
 test "a loop's last frame leads into its first like any other" (seed: Int, cut: Seconds) {
   victim = customer.visit(seed, cut)
-  for row in walks + runs + [Row.barber] {
+  for row in walks + runs + stands + [Row.barber] {
     cycle = List.filled_by(12, number => frame(victim, row, number))
     steps = List.filled_by(12, i => difference(cycle[i], cycle[(i + 1) % 12]))
     expect steps.all(step => step > 0)
@@ -49,7 +50,7 @@ test "each cell of the sheet holds its own frame and nothing else" {
   victim = customer.visit(2, 40)
   sheet = draw(victim, :bare)
   slate = picture.to_pixel(chalk.slate)
-  expect (sheet.width, sheet.height) == (12 * 128, 12 * 104)
+  expect (sheet.width, sheet.height) == (12 * 128, 16 * 104)
   for row in Row.all {
     for number in 0..12 {
       cell = frame(victim, row, number)
@@ -67,7 +68,7 @@ test "the chalkboard has the same sprites in the same places" {
   victim = customer.visit(4, 40)
   (bare, chalkboard) = (draw(victim, :bare), draw(victim, :chalkboard))
   slate = picture.to_pixel(chalk.slate)
-  expect (chalkboard.width, chalkboard.height) == (13 * 128, 13 * 104)
+  expect (chalkboard.width, chalkboard.height) == (13 * 128, 17 * 104)
   for y in 0..bare.height {
     for x in 0..bare.width {
       if bare.at(x, y) != slate { expect chalkboard.at(x, y) == bare.at(x, y) }
@@ -97,24 +98,32 @@ test "each row holds the animation that README.md lists for it, in order" {
       comb_over.draw(victim, number),
       hat.draw(victim, number),
       barber.draw(victim, number),
+      stand.draw(victim, :down, number),
+      stand.draw(victim, :left, number),
+      stand.draw(victim, :right, number),
+      stand.draw(victim, :up, number),
     ]
 
     for row, expected in listed { expect frame(victim, Row.all[row], number) == expected }
   }
 }
 
-test "each caption is beside its own row" {
+test "each caption is beside its own row, and the footer is below them all" {
   captions = [
     "THE MIRROR", "WALK DOWN", "WALK LEFT", "WALK RIGHT", "WALK UP", "RUN DOWN", "RUN LEFT",
-    "RUN RIGHT", "RUN UP", "COMB OVER", "THE HAT", "THE BARBER",
+    "RUN RIGHT", "RUN UP", "COMB OVER", "THE HAT", "THE BARBER", "STAND DOWN", "STAND LEFT",
+    "STAND RIGHT", "STAND UP",
   ]
 
-  var expected = Picture(13 * 128, 13 * 104, chalk.slate)
+  var expected = Picture(13 * 128, 17 * 104, chalk.slate)
   board.smear(edit expected)
   for row, words in captions { board.caption(edit expected, 12 * 128, row * 104, words) }
-  sheet = draw(customer.visit(9, 40), :chalkboard)
-  for y in 0..12 * 104 {
-    for x in 12 * 128..13 * 128 { expect sheet.at(x, y) == expected.at(x, y) }
+  victim = customer.visit(9, 40)
+  board.footer(edit expected, 16 * 104, victim)
+  sheet = draw(victim, :chalkboard)
+  for y in 0..17 * 104 {
+    left = if y < 16 * 104 { 12 * 128 } else { 0 }
+    for x in left..13 * 128 { expect sheet.at(x, y) == expected.at(x, y) }
   }
 }
 
@@ -124,7 +133,7 @@ test "the mirror, the hat and the clippers are each in their own row" (
   number: FrameNumber,
 ) {
   victim = customer.visit(seed, cut)
-  for row in 0..12 {
+  for row in 0..16 {
     drawn = frame(victim, Row.all[row], number)
     expect dots_of(drawn, :glass).is_empty() == (row != 0)
     expect dots_of(drawn, :hat).is_empty() == (row != 10)
@@ -134,7 +143,7 @@ test "the mirror, the hat and the clippers are each in their own row" (
 
 test "his nose points the way that the row goes" (seed: Int, cut: Seconds, number: FrameNumber) {
   victim = customer.visit(seed, cut)
-  for first in [1, 5] {
+  for first in [1, 5, 12] {
     views = List.filled_by(4, i => frame(victim, Row.all[first + i], number))
     [down, left, right, up] = views.map(view => dots_of(view, :nose)) else panic("there are four")
     expect not down.is_empty() and up.is_empty()
@@ -176,7 +185,7 @@ test "a bald man is drawn with his head over his feet" {
   bald.customer.looks.physique = each(Physique.all)
 
   // Rows 6 and 7 show the stoop of his run from the side.
-  for row in [0, 1, 2, 3, 4, 5, 8, 9, 10] {
+  for row in [0, 1, 2, 3, 4, 5, 8, 9, 10, 12, 13, 14, 15] {
     for number, drawn in frames_in(bald, row) {
       if not is_crown_covered(row, number) { expect crown_offset(drawn).abs() <= 1 }
     }
@@ -189,11 +198,13 @@ test "a lean shows in every row that he's in" {
   way = each(-1, 1)
   sideways = Victim { ..bald, lean: Lean { left: 20 * way, forward: 0 } }
   forward = Victim { ..bald, lean: Lean { left: 0, forward: 20 * way } }
-  for row in 0..11 {
+  for row in 0..16 {
+    if row == 11 { continue }  // That's the barber.
+
     // The side views show a forward lean best. His left is on our right unless he has his back to
     // us.
-    laden = if row is 2 | 3 | 6 | 7 { forward } else { sideways }
-    to_our_right = F64(if row is 2 | 4 | 6 | 8 { -way } else { way })
+    laden = if row is 2 | 3 | 6 | 7 | 13 | 14 { forward } else { sideways }
+    to_our_right = F64(if row is 2 | 4 | 6 | 8 | 13 | 15 { -way } else { way })
     (leaning, straight) = (frames_in(laden, row), frames_in(bald, row))
     var shifts = List<F64>()
     for number in 0..12 {
@@ -236,7 +247,7 @@ test "each of his colours goes on its own part of him, and of the barber's row o
   ink = each(Ink.hair, :skin, :shirt, :trousers, :hat)
   victim.customer.looks.colours = recoloured(victim.customer.looks.colours, ink)
   after = draw(victim, :bare)
-  for row in 0..12 {
+  for row in 0..16 {
     for number, drawn in frames_in(victim, row) {
       for dot in dots(drawn) {
         // A nose is reddened skin, and stubble is skin with bristles of hair.

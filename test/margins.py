@@ -6,7 +6,7 @@ import subprocess
 import sys
 from concurrent.futures import ProcessPoolExecutor
 
-WIDTH, HEIGHT, GROUND, CELLS = 128, 104, 98, 12
+WIDTH, HEIGHT, GROUND, CELLS, ROWS = 128, 104, 98, 12, 16
 SLATE = bytes.fromhex("252d33")
 ROW_BYTES = CELLS * WIDTH * 3
 
@@ -22,7 +22,7 @@ def margins(job):
     pixels = subprocess.run(command, check=True, stdout=subprocess.PIPE).stdout.split(b"\n", 3)[3]
 
     def is_blank_row(y):
-        starts = ((cell * HEIGHT + y) * ROW_BYTES for cell in range(CELLS))
+        starts = ((cell * HEIGHT + y) * ROW_BYTES for cell in range(ROWS))
         return all(pixels[at:at + ROW_BYTES] == SLATE * (CELLS * WIDTH) for at in starts)
 
     def is_blank_column(x):
