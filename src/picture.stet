@@ -26,19 +26,21 @@ pub fn Picture.at(self, x: Int, y: Int) -> Pixel {
   @pixels[y * @width + x]
 }
 
-pub fn Picture.set(edit self, x: Int, y: Int, shade: Rgb) {
+pub fn Picture.put(edit self, x: Int, y: Int, pixel: Pixel) {
   require 0 <= x < @width, 0 <= y < @height
 
   claim @width == old @width and @height == old @height
   claim every row in 0..@height {
     every column in 0..@width {
       @at(column, row)
-        == if column == x and row == y { to_pixel(shade) } else { (old self).at(column, row) }
+        == if column == x and row == y { pixel } else { (old self).at(column, row) }
     }
   }
 
-  @pixels[y * @width + x] = to_pixel(shade)
+  @pixels[y * @width + x] = pixel
 }
+
+pub fn Picture.set(edit self, x: Int, y: Int, shade: Rgb) { @put(x, y, to_pixel(shade)) }
 
 // Rubs some colour into a pixel, from none at a `strength` of 0 to all of it at 1.
 pub fn Picture.rub(edit self, x: Int, y: Int, shade: Rgb, strength: F32) {
