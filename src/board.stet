@@ -70,7 +70,7 @@ pub fn footer(edit sheet: Picture, top: Int, victim: Victim) {
   lettering.write(edit sheet, outcome, vec2(590, y + 64), 2.2, colour(customer.looks.colours.shirt))
 }
 
-fn verdict(lean: Lean) -> Str {
+pub fn verdict(lean: Lean) -> Str {
   if max(lean.left.abs(), lean.forward.abs()) < balance.tipped_degrees { return "STILL UPRIGHT" }
   if lean.left.abs() >= lean.forward.abs() {
     if lean.left > 0 { "LISTS TO PORT" } else { "LISTS TO STARBOARD" }

@@ -1,8 +1,10 @@
 // Finds places for boxes on a page, with a pixel of space all around each.
+import json { Json }
+
 pub const page_width = 1024
 
-// (x, y) is the top left pixel.
-pub data Rect { x: Int, y: Int, w: Int, h: Int }
+// (x, y) is the top left pixel. The fields have the names that a game reads in the atlas's JSON.
+pub data Rect is Json { x: Int, y: Int, w: Int, h: Int }
 
 pub data Layout { places: List<Rect>, height: Int }
 
