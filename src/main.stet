@@ -1,35 +1,66 @@
 import cli
 import io
-import ./customer
+import system { Setting }
+import ./aseprite
+import ./atlas
+import ./customer { Victim }
 import ./hair { Seconds }
 import ./sheet
 
 // Draws a PPM sprite sheet of a barber's customer, with the hair that he had left when the power
-// went out.
+// went out. Its 16 rows show the mirror, his walks and runs, the comb-over, the hat, the barber,
+// and how he stands.
 data Options {
   seed: Int,          // a whole number from -2^63 to 2^63 - 1, which picks the customer
   cut: Seconds = 40,  // when the power fails, from 0 to 60 seconds into the haircut
   bare: Bool,         // draw only the sprites, on one flat colour, for a game
   out: cli.File?,     // where to save the sheet, in place of standard output
-}
+
+  // for a game engine, in place of the sheet: save the frames, trimmed and packed,
+  // in NAME.ppm, and their places, rates and speeds in NAME.json, as Aseprite does
+  // (not with -o, and --bare changes nothing)
+  atlas: cli.Setting?,
+} where atlas is none or out is none, "--atlas names its own files, so it can't go with -o"
 
 Options is cli.Cli {
-  seed as "SEED", cut as "-c --cut SECONDS", out as "-o --out FILE"
+  seed as "SEED", cut as "-c --cut SECONDS", out as "-o --out FILE", atlas as "--atlas NAME"
 }
 
 fn main() -> u8 {
   options = cli.read<Options>("half-a-haircut") catch e { return cli.report(e) }
-  if options.out is none and Terminal.is_terminal(:output) {
-    return cli.report(
-      cli.invalid("half-a-haircut", "the sheet is a picture, so name a file with -o")
-    )
+  victim = customer.visit(options.seed, options.cut)
+  if options.atlas is some(name) {
+    if last_name(name.setting()).is_empty() {
+      return refuse("--atlas needs a name for its files, which can't be empty or end in /")
+    }
+
+    save_atlas(victim, name.setting()) catch e { return io.report(1, "half-a-haircut: {e}") }
+    return 0
   }
 
-  victim = customer.visit(options.seed, options.cut)
+  if options.out is none and Terminal.is_terminal(:output) {
+    return refuse("the sheet is a picture, so name a file with -o")
+  }
+
   file = sheet.draw(victim, if options.bare { :bare } else { :chalkboard }).ppm()
   io.save_or_print(options.out?.path(), add => add(file)) catch e {
     return io.report(1, "half-a-haircut: {e}")
   }
 
   0
+}
+
+fn refuse(reason: LogLine) -> u8 { cli.report(cli.invalid("half-a-haircut", reason)) }
+
+fn save_atlas(victim: Victim, name: Setting) {
+  packed = atlas.pack(sheet.draw(victim, :bare))
+  io.save("{name}.ppm", packed.picture.ppm())
+  io.save("{name}.json", aseprite.describe(packed, victim, "{last_name(name)}.ppm"))
+}
+
+// What follows a path's folders, with the characters that were typed and not std's escapes.
+fn last_name(path: Setting) -> Text {
+  typed = system.raw_name_bytes(path.path_text()).utf8_lossy()
+  (before, after) = typed.cut_last('/')
+  after else before
 }

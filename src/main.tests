@@ -1,6 +1,8 @@
 // These tests run the real main on a simulated machine.
 import crc
-import server/scenarios { CommandResult, read_file_bytes, run_command, start_command }
+import server/scenarios {
+  CommandResult, read_file, read_file_bytes, run_command, start_command, write_file,
+}
 
 fn with_tool(scene: fn()) { scenarios.run(main, autostart: false, scene) }
 
@@ -74,5 +76,80 @@ test "these rows stay the same, byte for byte" with scenarios {
 
   with_tool(() => {
     expect Int(checksum_of_rows(arguments, first, last)) == checksum
+  })
+}
+
+fn expect_atlas(name: Str, seed: Int, cut: Seconds, image: Str) {
+  victim = customer.visit(seed, cut)
+  packed = atlas.pack(sheet.draw(victim, :bare))
+  expect read_file_bytes("{name}.ppm") == packed.picture.ppm()
+  expect read_file("{name}.json") == aseprite.describe(packed, victim, image)
+}
+
+test "--atlas replaces its two files, and prints nothing" with scenarios {
+  with_tool(() => {
+    for file in ["tower", "tower.ppm", "tower.json"] { write_file(file, "old") }
+    expect run_command("9 --atlas tower") == CommandResult {}
+    expect_atlas("tower", 9, 40, "tower.ppm")
+    expect read_file("tower") == "old"
+  })
+}
+
+test "--atlas follows --cut but not --bare, and the image's name has no folders" with scenarios {
+  with_tool(() => {
+    write_file("art/men/keep.txt", "keep\n")
+    expect run_command("11 --cut 0 {each("--bare", "")} --atlas art/men/big.v2") == CommandResult {}
+    expect_atlas("art/men/big.v2", 11, 0, "big.v2.ppm")
+  })
+}
+
+test "--help covers standing and the atlas" with scenarios {
+  with_tool(() => {
+    help = run_command("--help").stdout
+    for words in ["stands", "--atlas NAME", "NAME.ppm", "NAME.json"] { expect help.contains(words) }
+  })
+}
+
+test "--atlas works at a terminal" with scenarios {
+  with_tool(() => {
+    tool = start_command("9 --atlas tower", has_terminal: true)
+    expect tool.wait_for_exit(1m) == 0
+    expect tool.terminal_output().is_empty() and read_file("tower.json") is not none
+  })
+}
+
+test "--atlas is refused with -o, or with no name for its files, and saves nothing" with scenarios {
+  with_tool(() => {
+    write_file("art/keep.txt", "keep\n")
+    for arguments in ["--atlas tower -o other.ppm", "--atlas art/", "--atlas /", "--atlas="] {
+      result = run_command("9 {arguments}")
+      expect result.exit_code == 2 and result.stdout == "" and result.stderr.contains("--atlas")
+    }
+
+    for name in ["tower", "other", "art", "art/", ""] {
+      expect read_file_bytes("{name}.ppm") is none and read_file_bytes("{name}.json") is none
+    }
+  })
+}
+
+test "if the atlas's picture can't be saved, its JSON isn't either" with scenarios {
+  with_tool(() => {
+    write_file("taken.ppm/keep.txt", "keep\n")
+    for name in ["nowhere/tower", "taken"] {
+      result = run_command("9 --atlas {name}")
+      expect result.exit_code == 1 and result.stdout == "" and result.stderr.contains("{name}.ppm")
+      expect read_file_bytes("{name}.ppm") is none and read_file_bytes("{name}.json") is none
+    }
+  })
+}
+
+test "if the atlas's JSON can't be saved, its picture still is" with scenarios {
+  with_tool(() => {
+    write_file("taken.json/keep.txt", "keep\n")
+    result = run_command("9 --atlas taken")
+    expect result.exit_code == 1 and result.stdout == "" and result.stderr.contains("taken.json")
+    expect read_file_bytes("taken.ppm")
+      == atlas.pack(sheet.draw(customer.visit(9, 40), :bare)).picture.ppm()
+    expect read_file("taken.json/keep.txt") == "keep\n"
   })
 }

@@ -32,8 +32,7 @@ pub fn Picture.put(edit self, x: Int, y: Int, pixel: Pixel) {
   claim @width == old @width and @height == old @height
   claim every row in 0..@height {
     every column in 0..@width {
-      @at(column, row)
-        == if column == x and row == y { pixel } else { (old self).at(column, row) }
+      @at(column, row) == if column == x and row == y { pixel } else { (old self).at(column, row) }
     }
   }
 

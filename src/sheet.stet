@@ -14,23 +14,23 @@ import ./stand
 
 // A game shows each frame for `milliseconds`, and moves him `speed` pixels. It knows a row by its
 // name here.
-pub table Row | caption: Str | milliseconds: Int | speed: Int | loops: Bool {
-  mirror | "THE MIRROR" | 167 | 0 | false
-  walk_down | "WALK DOWN" | 83 | 2 | true
-  walk_left | "WALK LEFT" | 83 | 2 | true
-  walk_right | "WALK RIGHT" | 83 | 2 | true
-  walk_up | "WALK UP" | 83 | 2 | true
-  run_down | "RUN DOWN" | 83 | 4 | true
-  run_left | "RUN LEFT" | 83 | 4 | true
-  run_right | "RUN RIGHT" | 83 | 4 | true
-  run_up | "RUN UP" | 83 | 4 | true
-  comb_over | "COMB OVER" | 167 | 0 | false
-  hat | "THE HAT" | 167 | 0 | false
-  barber | "THE BARBER" | 83 | 0 | true
-  stand_down | "STAND DOWN" | 167 | 0 | true
-  stand_left | "STAND LEFT" | 167 | 0 | true
-  stand_right | "STAND RIGHT" | 167 | 0 | true
-  stand_up | "STAND UP" | 167 | 0 | true
+pub table Row | caption: Str  | milliseconds: Int | speed: Int | loops: Bool {
+  mirror      | "THE MIRROR"  | 167               | 0          | false
+  walk_down   | "WALK DOWN"   | 83                | 2          | true
+  walk_left   | "WALK LEFT"   | 83                | 2          | true
+  walk_right  | "WALK RIGHT"  | 83                | 2          | true
+  walk_up     | "WALK UP"     | 83                | 2          | true
+  run_down    | "RUN DOWN"    | 83                | 4          | true
+  run_left    | "RUN LEFT"    | 83                | 4          | true
+  run_right   | "RUN RIGHT"   | 83                | 4          | true
+  run_up      | "RUN UP"      | 83                | 4          | true
+  comb_over   | "COMB OVER"   | 167               | 0          | false
+  hat         | "THE HAT"     | 167               | 0          | false
+  barber      | "THE BARBER"  | 83                | 0          | true
+  stand_down  | "STAND DOWN"  | 167               | 0          | true
+  stand_left  | "STAND LEFT"  | 167               | 0          | true
+  stand_right | "STAND RIGHT" | 167               | 0          | true
+  stand_up    | "STAND UP"    | 167               | 0          | true
 }
 
 // A chalkboard has one more column, for captions, and one more row, for its footer. They go on the
