@@ -13,9 +13,34 @@ pub data Layout { places: List<Rect>, height: Int }
 pub fn pack(boxes: [Rect]) -> Layout {
   require every box in boxes { 1 <= box.w <= page_width - 2 and 1 <= box.h }
 
+  claim result.places.size == boxes.size
+  claim every i, place in result.places { place.w == boxes[i].w and place.h == boxes[i].h }
+  claim is_well_spaced(result.places, result.height)
+
+  order = List.filled_by(boxes.size, i => i).sorted_by(i => -boxes[i].h)
+  prove every i in 0..boxes.size { order.has(i) }
   var places = copy boxes
   var x = 1, shelf = 1, height = 1
-  for index in List.filled_by(boxes.size, i => i).sorted_by(i => -boxes[i].h) {
+  for done, index in order {
+    invariant places.size == boxes.size and x >= 1 and 1 <= shelf <= height
+    invariant every i, place in places { place.w == boxes[i].w and place.h == boxes[i].h }
+
+    // Each box so far is above this shelf, or else to the left of x.
+    invariant every i in order[..done] {
+      place = places[i]
+      is_clear_of_edges(place, height) and (place.y + place.h < shelf or place.x + place.w < x)
+    }
+
+    invariant every i in order[..done] {
+      every j in order[..done] { i == j or are_apart(places[i], places[j]) }
+    }
+
+    invariant if done == 0 {
+      height == 1
+    } else {
+      any i in order[..done] { places[i].y + places[i].h + 1 == height }
+    }
+
     box = boxes[index]
     if x + box.w >= page_width { (x, shelf) = (1, height) }
     places[index] = Rect { ..box, x, y: shelf }
@@ -24,4 +49,23 @@ pub fn pack(boxes: [Rect]) -> Layout {
   }
 
   Layout { places, height }
+}
+
+// No box touches another or an edge, and the page ends one pixel below the lowest.
+pub spec fn is_well_spaced(places: [Rect], height: Int) -> Bool {
+  every place in places { is_clear_of_edges(place, height) }
+    and every i, a in places {
+      every j, b in places { i == j or are_apart(a, b) }
+    }
+    and (places.size == 0 or any place in places { place.y + place.h + 1 == height })
+}
+
+// The width is README.md's, so that this checks the code's.
+spec fn is_clear_of_edges(place: Rect, height: Int) -> Bool {
+  place.x >= 1 and place.y >= 1 and place.x + place.w < 1024 and place.y + place.h < height
+}
+
+// A whole column or line of pixels runs between them.
+spec fn are_apart(a: Rect, b: Rect) -> Bool {
+  a.x + a.w < b.x or b.x + b.w < a.x or a.y + a.h < b.y or b.y + b.h < a.y
 }
