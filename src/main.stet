@@ -27,6 +27,20 @@ Options is cli.Cli {
 }
 
 fn main() -> u8 {
+  // The limits allow any file, so these say when one is written.
+  claim never uses files except [save_atlas, io.save_or_print]
+  claim before save_atlas(_, name) {
+    any cli.read<Options>(_, _, _, _, _) returned asked {
+      asked.out is none and asked.atlas is some(given) and identical(name, given.setting())
+    }
+  }
+
+  claim before io.save_or_print(path, _) {
+    any cli.read<Options>(_, _, _, _, _) returned asked {
+      asked.atlas is none and identical(path, asked.out?.path())
+    }
+  }
+
   options = cli.read<Options>("half-a-haircut") catch e { return cli.report(e) }
   victim = customer.visit(options.seed, options.cut)
   if options.atlas is some(name) {
@@ -53,10 +67,27 @@ fn main() -> u8 {
 fn refuse(reason: LogLine) -> u8 { cli.report(cli.invalid("half-a-haircut", reason)) }
 
 fn save_atlas(victim: Victim, name: Setting) {
+  claim never uses files except [io.save]
+
+  // It saves the picture, and then the JSON only if that worked.
+  claim before io.save(path, _, _) {
+    if io.save.calls.size == 0 {
+      identical(path, picture_path(name))
+    } else {
+      identical(path, json_path(name)) and io.save returned _
+    }
+  }
+
+  claim if succeeds { io.save.calls.size == 2 and io.save never failed }
+
   packed = atlas.pack(sheet.draw(victim, :bare))
-  io.save("{name}.ppm", packed.picture.ppm())
-  io.save("{name}.json", aseprite.describe(packed, victim, "{last_name(name)}.ppm"))
+  io.save(picture_path(name), packed.picture.ppm())
+  io.save(json_path(name), aseprite.describe(packed, victim, "{last_name(name)}.ppm"))
 }
+
+fn picture_path(name: Setting) -> Path { "{name}.ppm" }
+
+fn json_path(name: Setting) -> Path { "{name}.json" }
 
 // What follows a path's folders, with the characters that were typed and not std's escapes.
 fn last_name(path: Setting) -> Text {
