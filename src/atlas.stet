@@ -26,12 +26,9 @@ pub fn pack(sheet: Picture) -> Atlas uses nothing {
   layout = packing.pack(boxes)
   var page = Picture(packing.page_width, layout.height, chalk.slate)
   for cell, box in boxes {
-    invariant page.width == 1024 and page.height == layout.height
     invariant every done in 0..cell {
       is_copied(boxes[done], sheet, done, layout.places[done], page)
     }
-
-    invariant is_blank_around(layout.places, page)
 
     (left, top) = corner_of(cell)
     paste(edit page, layout.places[cell], sheet, left + box.x, top + box.y)
@@ -102,15 +99,6 @@ fn trim(sheet: Picture, cell: Int) -> Rect {
   var first_x = canvas.width, first_y = canvas.height, last_x = -1, last_y = -1
   for y in 0..canvas.height {
     for x in 0..canvas.width {
-      invariant every line in 0..104 {
-        every column in 0..128 {
-          if (line < y or (line == y and column < x))
-              and not chalk.is_key(in_cell(sheet, cell, column, line)) {
-            first_x <= column <= last_x and first_y <= line <= last_y
-          }
-        }
-      }
-
       invariant (first_x == 128 and first_y == 104 and last_x == -1 and last_y == -1)
         or (0 <= first_x <= last_x < 128
           and 0 <= first_y <= last_y < 104

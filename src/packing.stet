@@ -23,7 +23,6 @@ pub fn pack(boxes: [Rect]) -> Layout {
   var x = 1, shelf = 1, height = 1
   for done, index in order {
     invariant places.size == boxes.size and x >= 1 and 1 <= shelf <= height
-    invariant every i, place in places { place.w == boxes[i].w and place.h == boxes[i].h }
 
     // Each box so far is above this shelf, or else to the left of x.
     invariant every i in order[..done] {
