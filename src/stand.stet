@@ -27,13 +27,14 @@ fn sway(victim: Victim, number: FrameNumber) -> Pose {
   var pose = poses.standing(victim.customer.looks.physique, pull * sag[number])
   pose.hips.at.y -= 0.6 - angle.cos() * 0.6  // He breathes out as he sinks.
   pose.face = mood(victim, number)
+  drop = (pose.physique.legs + pose.physique.back) / 2 - 6  // Any lower, and a hand hides a shoe.
   for side in Side.all {
     // His feet are braced for the whole pull, so that they don't shift as it comes and goes.
     pose.feet[Int(side)] = poses.planted(pose.physique, side, pull)
 
     // His hands go round in circles, so that he moves in every frame even with no lean or face.
     turn = angle + F32(Int(side)) * F32(tau) / 4
-    fidget = vec3(4 + turn.cos() * 1.5, -10.5 + turn.sin() * 1.5, 2 + turn.cos())
+    fidget = vec3(4 + turn.cos() * 1.5, turn.sin() * 1.5 - drop, 2 + turn.cos())
     flung_out = vec3(13, 1, 1)
     pose.reach(side, fidget.mix(flung_out, gait.lightness(side, pull) * sag[number]))
   }

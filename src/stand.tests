@@ -52,6 +52,15 @@ test "his soles are drawn on the same pixels in every frame" (
   expect not soles[0].is_empty() and soles.all(sole => sole == soles[0])
 }
 
+// A shoe is 4 pixels tall, and a hand's radius is 2.3.
+test "his hands never hang as low as his shoes" {
+  var victim = built_like(each(Physique.all), Lean { left: 0, forward: 0 })
+  for_every_lean(lean => {
+    victim.lean = lean
+    for number in 0..12 { expect sway(victim, number).hands.all(hand => hand.y > 7) }
+  })
+}
+
 test "he leans toward the hair in every frame, and so never passes upright" {
   victim = built_like(each(Physique.all), Lean { left: 0, forward: 0 })
   for_every_lean(lean => {
