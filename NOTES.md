@@ -1,7 +1,7 @@
 # Notes
 
 ## Open questions about the spec
-None.
+- What should happen when `--background` gives a colour that he's drawn in, such as his eyes' `1a1e26`? The ticket wants him the same on every background, but a game would then see through those pixels, which rule 7 forbids. For now, just those pixels move by one level of blue in 255, which can't be seen. The other way would be to refuse that colour for that customer.
 
 ## Rules that must always hold
 1. A later power cut only ever removes more hair, and from the same customer.
@@ -10,13 +10,15 @@ None.
 4. Frames line up evenly: they're all one size, on one ground line, and none is cut off or spills into another.
 5. Walks, runs, stands and the barber's row loop cleanly.
 6. The same seed and moment always give the same sheet, and the same command the same atlas.
-7. Each row shows what README.md lists for it, in the customer's own colours, and no sprite uses the colour of a bare sheet's background.
+7. Each row shows what README.md lists for it, in the customer's own colours, and no sprite uses the colour of a bare sheet's or an atlas's background, whichever colour that is.
 8. A man whose hair has him back on his heels is tipped backward at a run as well as at a walk.
 9. The mirror cracks and he weeps just when some hair has been cut.
 10. Standing, his feet stay planted, no frame is the same as the one before, and he never sways past upright.
-11. Each frame, cut from the atlas and put where the JSON says in an empty cell, is that cell of the bare sheet, pixel for pixel.
+11. Each frame, cut from the atlas and put where the JSON says in an empty cell, is that cell of the bare sheet on the same background, pixel for pixel.
 12. No two boxes in the atlas touch, even at a corner, and none touches the picture's edge.
 13. The atlas's JSON is saved only once its picture has been.
+14. He looks the same on every background, and each frame is in the same place.
+15. The chalkboard is always slate. So is a bare sheet or an atlas without `--background`, and giving `252d33` changes no byte.
 
 ## Other rules that a user would notice
 - The clippers take two of his 120 locks each second, whole and from the root, and leave stubble.
@@ -39,3 +41,4 @@ None.
 - `--atlas` adds `.ppm` and `.json` to the whole NAME, even one that has an extension. It makes no folder.
 - If the atlas's JSON can't be saved, the new picture stays, and so does any older JSON.
 - JSON can't hold bytes that aren't UTF-8, so `image` has U+FFFD for any in NAME. The files keep the exact name.
+- A pixel of his that has exactly the background's colour gets one level more of blue if its blue is even, and one less if it's odd.
