@@ -1,6 +1,7 @@
 // Describes an atlas to a game engine, in JSON that's laid out like Aseprite's.
 import json { Json }
 import ./atlas { Atlas }
+import ./background { Background }
 import ./board
 import ./canvas
 import ./customer { Victim }
@@ -23,7 +24,7 @@ data Frame {
 data Meta {
   image: Text,
   size: Extent,
-  background: Text,
+  background: Background,
   anchor: Point,
   frame_tags: List<Tag>,
   customer: Bill,
@@ -40,13 +41,14 @@ Description is Json
 Frame is Json { casing = :camel }
 Meta is Json { casing = :camel }
 
-// `image` is the name of the picture's file.
-pub fn describe(packed: Atlas, victim: Victim, image: Str) -> Text uses nothing {
+// `image` is the name of the picture's file, and `colour` is its background.
+pub fn describe(packed: Atlas, victim: Victim, image: Str, colour: Background) -> Text
+    uses nothing {
   frames = List.filled_by(packed.boxes.size, cell => frame_of(packed, cell))
   meta = Meta {
     image,
     size: Extent { w: packed.picture.width, h: packed.picture.height },
-    background: "#252d33",
+    background: colour,
     anchor: Point { x: canvas.width / 2, y: canvas.ground },
     frame_tags: Row.all.map(tag_of),
     customer: bill_of(victim),

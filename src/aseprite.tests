@@ -57,11 +57,15 @@ test "the whole description, word for word" {
     + "'background':'#252d33','anchor':<'x':64,'y':98>,'frameTags':[{tags.join(",")}],"
     + "'customer':<'seed':'9','cut':40,'name':'MR YILMAZ','style':'THE CHIMNEYS',"
     + "'verdict':'LISTS TO STARBOARD'>>>\n"
-  expect describe(made_up_atlas(), customer.visit(9, 40), "tower.ppm") == as_json(expected)
+  victim = customer.visit(9, 40)
+  expect describe(made_up_atlas(), victim, "tower.ppm", background.slate) == as_json(expected)
+  expect describe(made_up_atlas(), victim, "tower.ppm", Background { pixel: [0, 128, 255] })
+    == as_json(expected).replace("#252d33", "#0080ff")
 }
 
 test "any picture's name and any seed read back" (image: Text, seed: Int) {
-  description = json.parse(describe(made_up_atlas(), customer.visit(seed, 0), image))
+  description =
+    json.parse(describe(made_up_atlas(), customer.visit(seed, 0), image, background.slate))
   expect description.at("meta").at("image").text() == image
   expect description.at("meta").at("customer").at("seed").text() == "{seed}"
 }

@@ -1,9 +1,23 @@
 // The flat colour behind a game's sprites. They're always drawn and trimmed on slate, which is only
 // then painted over, so the colour can't tint them or move them.
+import codec
 import ./chalk
 import ./picture { Picture, Pixel }
 
 pub data Background { pixel: Pixel }
+
+pub Background is Shown {
+  fn text(self) -> Text { "#{codec.hex(@pixel)}" }
+}
+
+pub Background is FromText {
+  misfit = "has to be six hexadecimal digits, such as ff00ff or '#FF00FF'"
+
+  fn read(text: Str) -> Background? {
+    [red, green, blue] = try codec.from_hex(text.trim_prefix("#")) else return none
+    Background { pixel: [red, green, blue] }
+  }
+}
 
 pub const slate = Background { pixel: picture.to_pixel(chalk.slate) }
 

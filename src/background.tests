@@ -1,6 +1,28 @@
 import ./customer
 import ./sheet
 
+test "a colour is red, green and blue, in either case, with or without a #" {
+  for text in ["0a80ff", "#0a80ff", "0A80FF", "#0A80fF"] {
+    expect Background.read(text) == Background { pixel: [10, 128, 255] }
+  }
+}
+
+test "no other form is a colour" {
+  forms = [
+    "", "#", "f0f", "#f0f", "ff00", "ff00f", "#ff00f", "ff00ff0", "ff00ff00", "#ff00ff00",
+    "magenta", "ff00fg", "0xff00ff", "0xff00", "##ff00ff", "ff00ff#", "+f00ff", "ff_0ff", " ff00ff",
+    "ff00ff\n", "ff 0ff", "ff00é",
+  ]
+
+  for text in forms { expect Background.read(text) is none }
+}
+
+test "a colour is written in lower case after a #, and reads back" (colour: Background) {
+  digits = colour.pixel.map(level => Int(level).hex(2)).join("")
+  expect "{colour}" == "#{digits}".lower_ascii()
+  expect Background.read("{colour}") == colour
+}
+
 fn painted_row(pixels: [Pixel], background: Pixel) -> List<Pixel> {
   var page = Picture(pixels.size, 1, chalk.slate)
   for x, pixel in pixels { page.put(x, 0, pixel) }

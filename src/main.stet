@@ -3,6 +3,7 @@ import io
 import system { Setting }
 import ./aseprite
 import ./atlas
+import ./background { Background }
 import ./customer { Victim }
 import ./hair { Seconds }
 import ./sheet
@@ -20,16 +21,27 @@ data Options {
   // in NAME.ppm, and their places, rates and speeds in NAME.json, as Aseprite does
   // (not with -o, and --bare changes nothing)
   atlas: cli.Setting?,
-} where atlas is none or out is none, "--atlas names its own files, so it can't go with -o"
+
+  // the colour behind the sprites, with --bare or --atlas: six hexadecimal digits
+  // for red, green and blue, such as ff00ff or '#FF00FF' (252d33 by default)
+  background: Background?,
+}
+  where atlas is none or out is none, "--atlas names its own files, so it can't go with -o",
+    background is none or bare or atlas is not none,
+    "--background needs --bare or --atlas, since the chalkboard is always slate"
 
 Options is cli.Cli {
-  seed as "SEED", cut as "-c --cut SECONDS", out as "-o --out FILE", atlas as "--atlas NAME"
+  seed as "SEED",
+  cut as "-c --cut SECONDS",
+  out as "-o --out FILE",
+  atlas as "--atlas NAME",
+  background as "--background COLOUR"
 }
 
 fn main() -> u8 {
   // The limits allow any file, so these say when one is written.
   claim never uses files except [save_atlas, io.save_or_print]
-  claim before save_atlas(_, name) {
+  claim before save_atlas(_, name, _) {
     any cli.read<Options>(_, _, _, _, _) returned asked {
       asked.out is none and asked.atlas is some(given) and identical(name, given.setting())
     }
@@ -43,12 +55,16 @@ fn main() -> u8 {
 
   options = cli.read<Options>("half-a-haircut") catch e { return cli.report(e) }
   victim = customer.visit(options.seed, options.cut)
+  colour = options.background else background.slate
   if options.atlas is some(name) {
     if last_name(name.setting()).is_empty() {
       return refuse("--atlas needs a name for its files, which can't be empty or end in /")
     }
 
-    save_atlas(victim, name.setting()) catch e { return io.report(1, "half-a-haircut: {e}") }
+    save_atlas(victim, name.setting(), colour) catch e {
+      return io.report(1, "half-a-haircut: {e}")
+    }
+
     return 0
   }
 
@@ -56,7 +72,9 @@ fn main() -> u8 {
     return refuse("the sheet is a picture, so name a file with -o")
   }
 
-  file = sheet.draw(victim, if options.bare { :bare } else { :chalkboard }).ppm()
+  var page = sheet.draw(victim, if options.bare { :bare } else { :chalkboard })
+  if options.bare { colour.paint(edit page) }
+  file = page.ppm()
   io.save_or_print(options.out?.path(), add => add(file)) catch e {
     return io.report(1, "half-a-haircut: {e}")
   }
@@ -66,7 +84,7 @@ fn main() -> u8 {
 
 fn refuse(reason: LogLine) -> u8 { cli.report(cli.invalid("half-a-haircut", reason)) }
 
-fn save_atlas(victim: Victim, name: Setting) {
+fn save_atlas(victim: Victim, name: Setting, colour: Background) {
   claim never uses files except [io.save]
 
   // It saves the picture, and then the JSON only if that worked.
@@ -80,9 +98,10 @@ fn save_atlas(victim: Victim, name: Setting) {
 
   claim if succeeds { io.save.calls.size == 2 and io.save never failed }
 
-  packed = atlas.pack(sheet.draw(victim, :bare))
+  var packed = atlas.pack(sheet.draw(victim, :bare))
+  colour.paint(edit packed.picture)
   io.save(picture_path(name), packed.picture.ppm())
-  io.save(json_path(name), aseprite.describe(packed, victim, "{last_name(name)}.ppm"))
+  io.save(json_path(name), aseprite.describe(packed, victim, "{last_name(name)}.ppm", colour))
 }
 
 fn picture_path(name: Setting) -> Path { "{name}.ppm" }

@@ -3,6 +3,7 @@ import crc
 import server/scenarios {
   CommandResult, read_file, read_file_bytes, run_command, start_command, write_file,
 }
+import ./picture { Pixel }
 
 fn with_tool(scene: fn()) { scenarios.run(main, autostart: false, scene) }
 
@@ -83,7 +84,7 @@ fn expect_atlas(name: Str, seed: Int, cut: Seconds, image: Str) {
   victim = customer.visit(seed, cut)
   packed = atlas.pack(sheet.draw(victim, :bare))
   expect read_file_bytes("{name}.ppm") == packed.picture.ppm()
-  expect read_file("{name}.json") == aseprite.describe(packed, victim, image)
+  expect read_file("{name}.json") == aseprite.describe(packed, victim, image, background.slate)
 }
 
 test "--atlas replaces its two files, and prints nothing" with scenarios {
@@ -151,5 +152,85 @@ test "if the atlas's JSON can't be saved, its picture still is" with scenarios {
     expect read_file_bytes("taken.ppm")
       == atlas.pack(sheet.draw(customer.visit(9, 40), :bare)).picture.ppm()
     expect read_file("taken.json/keep.txt") == "keep\n"
+  })
+}
+
+fn saved(name: Str) -> List<u8> { read_file_bytes(name) else panic("it wasn't saved") }
+
+// What a paint program would make of a saved picture of that size, and how many pixels it'd fill.
+fn recoloured(name: Str, size: Str, colour: Pixel) -> (List<u8>, Int) {
+  var file = saved(name), filled = 0
+  header = "P6\n{size}\n255\n"
+  expect file.starts_with(header)
+  for at in header.size..file.size by 3 {
+    if file[at..at + 3] != [0x25, 0x2d, 0x33] { continue }
+    for i, level in colour { file[at + i] = level }
+    filled += 1
+  }
+
+  (file, filled)
+}
+
+test "--background fills a bare sheet's empty space, and nothing else" with scenarios {
+  with_tool(() => {
+    expect run_command("9 --bare -o slate.ppm") == CommandResult {}
+    expect run_command("9 --bare --background ff00ff -o pink.ppm") == CommandResult {}
+    expect recoloured("slate.ppm", "1536 1664", [255, 0, 255]) == (saved("pink.ppm"), 2_318_813)
+  })
+}
+
+test "--background fills an atlas's, and changes just meta.background" with scenarios {
+  (victim, options, size, colour, written): (Str, Str, Str, Pixel, Str) = each(
+    ("9", "--background #0080FF", "1024 681", [0, 128, 255], "#0080ff"),
+    ("11 --cut 0", "--bare --background 000000", "1024 821", [0, 0, 0], "#000000"),
+    ("9", "--background 252d33", "1024 681", [0x25, 0x2d, 0x33], "#252d33"),
+  )
+
+  with_tool(() => {
+    expect run_command("{victim} --atlas a") == CommandResult {}
+    (page, _) = recoloured("a.ppm", size, colour)
+    description = saved("a.json").replace(`"background":"#252d33"`, "\"background\":\"{written}\"")
+    expect run_command("{victim} {options} --atlas a") == CommandResult {}
+    expect saved("a.ppm") == page and saved("a.json") == description
+    expect description.contains(written)
+  })
+}
+
+test "giving the default background changes nothing" with scenarios {
+  with_tool(() => {
+    expect run_command("23 --cut 50 --bare -o slate.ppm") == CommandResult {}
+    expect run_command("23 --cut 50 --bare --background 252D33 -o same.ppm") == CommandResult {}
+    expect saved("same.ppm") == saved("slate.ppm")
+  })
+}
+
+test "--background is refused for a chalkboard or a bad colour, and saves nothing" with scenarios {
+  arguments = each(
+    "--background ff00ff -o a.ppm",
+    "--background 252d33 -o a.ppm",
+    "--background ff00ff",
+    "--bare --background f0f -o a.ppm",
+    "--bare --background magenta",
+    "--bare --background 0xff00ff -o a.ppm",
+    "--bare --background ff00ff00 -o a.ppm",
+    "--bare --background= -o a.ppm",
+    "--bare --background -o a.ppm",
+    "--bare -o a.ppm --background",
+    "--atlas tower --background ff00fg",
+  )
+
+  with_tool(() => {
+    write_file("tower.json", "old\n")
+    result = run_command("9 {arguments}")
+    expect result.exit_code == 2 and result.stdout == "" and result.stderr.contains("--background")
+    expect read_file_bytes("a.ppm") is none and read_file_bytes("tower.ppm") is none
+    expect read_file("tower.json") == "old\n"
+  })
+}
+
+test "--help covers the background" with scenarios {
+  with_tool(() => {
+    help = run_command("--help").stdout
+    for words in ["--background COLOUR", "hexadecimal", "252d33"] { expect help.contains(words) }
   })
 }
