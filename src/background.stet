@@ -23,9 +23,48 @@ pub const slate = Background { pixel: picture.to_pixel(chalk.slate) }
 
 // Paints the empty space of a bare sheet or an atlas.
 pub fn Background.paint(self, edit page: Picture) uses nothing {
+  claim page.width == old page.width and page.height == old page.height
+  claim every y in 0..page.height {
+    every x in 0..page.width { page.at(x, y) == on_background((old page).at(x, y), @pixel) }
+  }
+
+  // A game that takes this colour out removes all of the empty space, and none of him.
+  claim every y in 0..page.height {
+    every x in 0..page.width {
+      (page.at(x, y) == @pixel) == chalk.is_key((old page).at(x, y))
+    }
+  }
+
   if self == slate { return }
   for y in 0..page.height {
-    for x in 0..page.width { page.put(x, y, @painted(page.at(x, y))) }
+    for x in 0..page.width {
+      invariant is_painted_up_to(x, y, page, old page, @pixel)
+
+      page.put(x, y, @painted(page.at(x, y)))
+    }
+  }
+}
+
+// What a pixel that was drawn on slate becomes, by README.md and NOTES.md.
+spec fn on_background(drawn: Pixel, colour: Pixel) -> Pixel {
+  if chalk.is_key(drawn) { return colour }
+  if drawn != colour { return drawn }
+  [drawn[0], drawn[1], if drawn[2] % 2 == 0 { drawn[2] + 1 } else { drawn[2] - 1 }]
+}
+
+spec fn is_painted_up_to(
+  column: Int,
+  row: Int,
+  page: Picture,
+  before: Picture,
+  colour: Pixel,
+) -> Bool {
+  page.width == before.width and page.height == before.height and every y in 0..page.height {
+    every x in 0..page.width {
+      is_reached = y < row or (y == row and x < column)
+      page.at(x, y)
+        == if is_reached { on_background(before.at(x, y), colour) } else { before.at(x, y) }
+    }
   }
 }
 
