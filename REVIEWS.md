@@ -17,3 +17,20 @@ No bug was found.
 - 71 pairs of a customer and a background, as a sheet and as an atlas, checked pixel by pixel against the slate ones. They included black, white, one level off the slate, and colours that he's drawn in. For those last, just the matching pixels moved by one level of blue, as NOTES.md's open question says, and he had no holes. Only `meta.background` changed in the JSON.
 - About 70 odd command lines: colours with spaces, signs, two `#`s or bytes that aren't UTF-8, missing values, seeds and cuts out of range, and very long names. No refusal wrote anything.
 - Saving through links, to a pipe, to a full device and past a limit on file size, and printing to a terminal or a closed output. A save that was cut short left the old file whole.
+
+## 2027-01-07, second review, at b7142d8
+
+No bug was found, and there's no new question. The two above are still open. This review looked where the first didn't.
+
+### What was tried
+- The mirror, comb-over, hat and standing-down rows at every cut of seeds 0 to 799, which is 48,800 haircuts, measured before they're coloured. No hair came loose, and an uncut man had no stubble. The crack and the tears were never hidden, and the mirror always showed his face. He never leaned toward the side where the clippers started, and a cockerel's tail had him on his heels until its last lock went.
+- 500 sheets from the program that `stet release` makes, each bare and on the chalkboard, and each the same as `stet build`'s. They also match builds from before each of the last three tickets, byte for byte, wherever that ticket says "as before".
+- The atlases of those 500. Each rebuilt its bare sheet, and where the verdict named a direction, he leaned that way. The tallest was 846 high. In every loop, the step from the last frame to the first changed his shape at most 1.2 times as much as the largest other step.
+- On 600 more sheets, a planted sole kept its grip when he was moved at the speeds in README.md, and the barber was the same man. For three customers, his heap never shrank from one second to the next.
+- By eye: the shortest and the fattest men at their greatest leans, smiles and frowns under a moustache with each nose, and the odd cases that the measurements picked out.
+- About 35 names for an atlas, such as `-`, `.`, `art/.`, and ones with a newline, a backslash, control characters or private-use characters. The JSON was valid, and `image` read back as the picture's name wherever that was UTF-8. About 30 more command lines had negative seeds in odd places, joined values, or one dash for two.
+- Printing to a socket, to a non-blocking pipe that wasn't read for 35 seconds, and onto the end of a file. Replacing a file kept its mode. Another locale, an empty environment and a single core changed no byte.
+
+### Noticed, and not counted as bugs
+- When he's shaved from brow to nape, a comb-over that holds often shows more stubble than he began with, since it flattens the hair that hid some. With `145`, it shows 39 more pixels. It still reads as a comb-over, and the spec only has him attempt one.
+- With `505 --cut 60`, boxes fill 79.5% of the atlas, the least of the 500. README.md gives four fifths only for the three customers in its tests.
