@@ -1,7 +1,7 @@
 // These tests run the real main on a simulated machine.
 import crc
 import server/scenarios {
-  CommandResult, read_file, read_file_bytes, run_command, start_command, write_file,
+  CommandResult, main_host, read_file, read_file_bytes, run_command, start_command, write_file,
 }
 import ./picture { Pixel }
 
@@ -144,16 +144,48 @@ test "if the atlas's picture can't be saved, its JSON isn't either" with scenari
   })
 }
 
-test "if the atlas's JSON can't be saved, its picture still is" with scenarios {
+test "if the atlas's JSON can't be saved, no picture is made" with scenarios {
   with_tool(() => {
     write_file("taken.json/keep.txt", "keep\n")
     result = run_command("9 --atlas taken")
     expect result.exit_code == 1 and result.stdout == "" and result.stderr.contains("taken.json")
-    expect read_file_bytes("taken.ppm")
-      == atlas.pack(sheet.draw(customer.visit(9, 40), :bare)).picture.ppm()
+    expect file_names() == ["taken.json/keep.txt"]
     expect read_file("taken.json/keep.txt") == "keep\n"
   })
 }
+
+test "if one of the atlas's files is a folder, the other stays as it was" with scenarios {
+  (name, folder, other) =
+    each(("taken", "taken.json", "taken.ppm"), ("held", "held.ppm", "held.json"))
+
+  with_tool(() => {
+    write_file("{folder}/keep.txt", "keep\n")
+    write_file(other, "old\n")
+    before = file_names()
+    result = run_command("11 --atlas {name}")
+    expect result.exit_code == 1 and result.stdout == "" and result.stderr.contains(folder)
+    expect read_file_bytes(other) == "old\n".bytes and read_file("{folder}/keep.txt") == "keep\n"
+    expect file_names() == before
+  })
+}
+
+test "each atlas leaves just its two files, which agree" with scenarios {
+  with_tool(() => {
+    for file in ["a.ppm", "a.json"] { write_file(file, "old\n") }
+    expect run_command("9 --atlas a") == CommandResult {}
+    expect saved("a.ppm").starts_with("P6\n1024 681\n255\n")
+    expect saved("a.json").contains(`"size":{"w":1024,"h":681}`)
+    expect file_names() == ["a.json", "a.ppm"]
+
+    expect run_command("11 --atlas a --background ff00ff") == CommandResult {}
+    expect saved("a.ppm").starts_with(concat(["P6\n1024 688\n255\n", [255, 0, 255]]))
+    expect saved("a.json").contains(`"size":{"w":1024,"h":688},"background":"#ff00ff"`)
+    expect saved("a.json").contains(`"seed":"11"`)
+    expect file_names() == ["a.json", "a.ppm"]
+  })
+}
+
+fn file_names() -> List<Text> { main_host().edit_disk(disk => disk.files.keys().sorted()) }
 
 fn saved(name: Str) -> List<u8> { read_file_bytes(name) else panic("it wasn't saved") }
 
