@@ -3,6 +3,6 @@ stet 55 sha384:26ddffcae810c9e652173bd82c143449b901fbec22662ef3d37be99e9c436ea6b
 // All that this program may access. If its code needs more, stet check says what to add.
 limits src/main.stet
   // --atlas NAME saves two files beside NAME, in any folder, and a limit has no way to name those.
-  // The claims in main say which files are written.
+  // The claims in main and atlas_files say which files are written.
   may edit anything
-  only src/main may use files
+  only src/main, src/atlas_files may use files

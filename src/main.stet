@@ -3,6 +3,7 @@ import io
 import system { Setting }
 import ./aseprite
 import ./atlas
+import ./atlas_files
 import ./background { Background }
 import ./customer { Victim }
 import ./hair { Seconds }
@@ -85,28 +86,15 @@ fn main() -> u8 {
 fn refuse(reason: LogLine) -> u8 { cli.report(cli.invalid("half-a-haircut", reason)) }
 
 fn save_atlas(victim: Victim, name: Setting, colour: Background) {
-  claim never uses files except [io.save]
-
-  // It saves the picture, and then the JSON only if that worked.
-  claim before io.save(path, _, _) {
-    if io.save.calls.size == 0 {
-      identical(path, picture_path(name))
-    } else {
-      identical(path, json_path(name)) and io.save returned _
-    }
-  }
-
-  claim if succeeds { io.save.calls.size == 2 and io.save never failed }
+  claim never uses files except [atlas_files.save]
+  claim before atlas_files.save(saved, _, _) { identical(saved, name) }
+  claim if succeeds { atlas_files.save returned _ }
 
   var packed = atlas.pack(sheet.draw(victim, :bare))
   colour.paint(edit packed.picture)
-  io.save(picture_path(name), packed.picture.ppm())
-  io.save(json_path(name), aseprite.describe(packed, victim, "{last_name(name)}.ppm", colour))
+  description = aseprite.describe(packed, victim, "{last_name(name)}.ppm", colour)
+  atlas_files.save(name, packed.picture.ppm(), description)
 }
-
-fn picture_path(name: Setting) -> Path { "{name}.ppm" }
-
-fn json_path(name: Setting) -> Path { "{name}.json" }
 
 // What follows a path's folders, with the characters that were typed and not std's escapes.
 fn last_name(path: Setting) -> Text {
