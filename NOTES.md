@@ -2,6 +2,7 @@
 
 ## Open questions about the spec
 - What should happen when `--background` gives a colour that he's drawn in, such as his eyes' `1a1e26`? The ticket wants him the same on every background, but a game would then see through those pixels, which rule 7 forbids. For now, just those pixels move by one level of blue in 255, which can't be seen. The other way would be to refuse that colour for that customer.
+- Should `--atlas` be refused in a folder that the user may write but not read? Such a folder can't be locked, so for now those runs lock `/`. They take turns with each other, but not with a user who can read the folder, so rule 13 could break if two such users saved one NAME at once.
 
 ## Rules that must always hold
 1. A later power cut only ever removes more hair, and from the same customer.
@@ -16,7 +17,7 @@
 10. Standing, his feet stay planted, no frame is the same as the one before, and he never sways past upright.
 11. Each frame, cut from the atlas and put where the JSON says in an empty cell, is that cell of the bare sheet on the same background, pixel for pixel.
 12. No two boxes in the atlas touch, even at a corner, and none touches the picture's edge.
-13. The atlas's JSON is saved only once its picture has been.
+13. However an `--atlas` run ends, and whichever others overlap it, it leaves no JSON that a game can load beside a picture that it doesn't describe.
 14. He looks the same on every background, and each frame is in the same place.
 15. The chalkboard is always slate. So is a bare sheet or an atlas without `--background`, and giving `252d33` changes no byte.
 
@@ -39,6 +40,7 @@
 - The sheet is always a PPM, whatever the file is called, and it replaces any file of that name.
 - The sheet isn't printed to a terminal. With neither `-o` nor `--atlas` there, the command is refused.
 - `--atlas` adds `.ppm` and `.json` to the whole NAME, even one that has an extension. It makes no folder.
-- If the atlas's JSON can't be saved, the new picture stays, and so does any older JSON.
+- If neither of the atlas's files can be saved, or there's no room for both, the message names the picture.
+- If the picture is written but can't be put in place, the old JSON is put back, as a new file with the same bytes and mode. One that can't be read is left empty.
 - JSON can't hold bytes that aren't UTF-8, so `image` has U+FFFD for any in NAME. The files keep the exact name.
 - A pixel of his that has exactly the background's colour gets one level more of blue if its blue is even, and one less if it's odd.

@@ -82,6 +82,16 @@ test "however a run ends, no game loads a mixed pair, and a second run mends all
   })
 }
 
+test "a stopped run's hidden files are cleared away, even if its JSON is deleted" with scenarios {
+  start = each(Start.all)
+  with_start(start, () => {
+    _ = simulate(only: [:crash], () => run_command("a new"))
+    scenarios.remove_file("{start.kept_as}.json")
+    expect run_command("a new") == CommandResult {}
+    expect_just_two_files(start)
+  })
+}
+
 test "each file keeps its mode, even if a run was stopped on the way" with scenarios {
   start = each(Start.files, Start.links)
   with_start(start, () => {
@@ -154,7 +164,7 @@ test "with too little room for both new files, nothing changes" with scenarios {
       expect result == CommandResult {} and pair_at(start.kept_as) == pair_of("new")
     } else {
       expect result.exit_code == 1 and all_files() == before
-      expect result.stderr.contains(if room < picture_of("new").size { "a.ppm" } else { "a.json" })
+      expect result.stderr.contains("a.ppm")
     }
   })
 }
