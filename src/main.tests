@@ -266,3 +266,31 @@ test "--help covers the background" with scenarios {
     for words in ["--background COLOUR", "hexadecimal", "252d33"] { expect help.contains(words) }
   })
 }
+
+test "an option that's given twice is refused by name, and nothing is written" with scenarios {
+  (arguments, option) = each(
+    ("--bare --background bad --background ff00ff -o a.ppm", "--background"),
+    ("--atlas a --background=ff00ff --background=ff00ff", "--background"),
+    ("--cut 99 --cut 3 -o a.ppm", "--cut"),
+    ("-c 3 --cut 3 -o a.ppm", "--cut"),
+    ("--cut=3 -o a.ppm -c3", "--cut"),
+    ("-c 3 -c 4", "--cut"),
+    ("--atlas p --atlas q", "--atlas"),
+    ("--atlas p --atlas p", "--atlas"),
+    ("-o a.ppm -o b.ppm", "--out"),
+    ("--out a.ppm -oa.ppm", "--out"),
+  )
+
+  with_tool(() => {
+    result = run_command("9 {arguments}")
+    expect result.exit_code == 2 and result.stdout == "" and file_names().is_empty()
+    expect result.stderr.contains(option) and result.stderr.contains("twice")
+  })
+}
+
+test "--bare may be repeated" with scenarios {
+  with_tool(() => {
+    expect run_command("9 --bare --bare -o a.ppm") == CommandResult {}
+    expect saved("a.ppm") == sheet.draw(customer.visit(9, 40), :bare).ppm()
+  })
+}
