@@ -54,7 +54,10 @@ fn main() -> u8 {
     }
   }
 
-  options = cli.read<Options>("half-a-haircut") catch e { return cli.report(e) }
+  options = cli.read<Options>("half-a-haircut", reject_repeats: true) catch e {
+    return cli.report(e)
+  }
+
   victim = customer.visit(options.seed, options.cut)
   colour = options.background else background.slate
   if options.atlas is some(name) {
