@@ -1,7 +1,6 @@
 # Notes
 
 ## Open questions about the spec
-- What should happen when `--background` gives a colour that he's drawn in, such as his eyes' `1a1e26`? The ticket wants him the same on every background, but a game would then see through those pixels, which rule 7 forbids. For now, just those pixels move by one level of blue in 255, which can't be seen. The other way would be to refuse that colour for that customer.
 - Should `--atlas` be refused in a folder that the user may write but not read? Such a folder can't be locked, so for now those runs lock `/`. They take turns with each other, but not with a user who can read the folder, so rule 13 could break if two such users saved one NAME at once.
 
 ## Rules that must always hold
@@ -36,11 +35,13 @@
 - A moustache is never shaved, and weighs nothing.
 - At 0 seconds he admires himself through all 12 frames at the mirror, with no alarm, and no frame is the same as the one before. It still reflects him, and his hair still tips him.
 - An uncut man and a bald one both go through the comb-over and the hat.
+- A comb-over may show more stubble than he began with.
 - The barber is always the same man, and the heap at his feet is the hair that he has cut.
 - The sheet is always a PPM, whatever the file is called, and it replaces any file of that name.
 - The sheet isn't printed to a terminal. With neither `-o` nor `--atlas` there, the command is refused.
 - `--atlas` adds `.ppm` and `.json` to the whole NAME, even one that has an extension. It makes no folder.
+- An atlas may be a little under four fifths full.
 - If neither of the atlas's files can be saved, or there's no room for both, the message names the picture.
 - If the picture is written but can't be put in place, the old JSON is put back, as a new file with the same bytes and mode. One that can't be read is left empty.
 - JSON can't hold bytes that aren't UTF-8, so `image` has U+FFFD for any in NAME. The files keep the exact name.
-- A pixel of his that has exactly the background's colour gets one level more of blue if its blue is even, and one less if it's odd.
+- A background in a colour that he's drawn in is accepted, since a game has one key colour for all its customers. A pixel of his that has exactly the background's colour gets one level more of blue if its blue is even, and one less if it's odd.
