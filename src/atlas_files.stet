@@ -11,7 +11,9 @@ pub fn save(name: Setting, picture: [u8], description: [u8]) {
   // It changes no other file.
   claim never uses files except [
     files.read,
-    wait_for_turn,
+    file_details.with_parent,
+    io.Folder.lock,
+    io.lock,
     file_changes.save_by_writer,
     file_changes.Writer.add,
     file_changes.Writer.sync,
