@@ -50,33 +50,49 @@ test "a seed that's out of range is sent to --help, which gives the range" with 
   })
 }
 
-// The CRC-32 of the pixels in some rows of the sheet that's saved. A chalkboard's footer is row 16.
-fn checksum_of_rows(arguments: Str, first: Int, last: Int) -> u32 {
-  expect run_command("{arguments} -o a.ppm") == CommandResult {}
-  file = read_file_bytes("a.ppm") else panic("the sheet wasn't saved")
-  (cells, rows) = if arguments.contains("--bare") { (12, 16) } else { (13, 17) }
-  pixels = file.strip_prefix("P6\n{cells * 128} {rows * 104}\n255\n") else panic("wrong header")
-  row_bytes = cells * 128 * 104 * 3
-  crc.crc32(0, pixels[first * row_bytes..(last + 1) * row_bytes])
+fn expect_picture(name: Str, size: Str, checksum: Int) {
+  expect saved(name).starts_with("P6\n{size}\n255\n")
+  expect Int(crc.crc32(0, saved(name))) == checksum
 }
 
-// Change a checksum only when those rows are meant to look different.
-test "these rows stay the same, byte for byte" with scenarios {
-  (arguments, first, last, checksum) = each(
-    ("85 --cut 51 --bare", 0, 4, 0x81670ce3),    // pulled backward, above his runs
-    ("85 --cut 51 --bare", 9, 11, 0xcd433b90),   // and below them
-    ("145 --cut 59", 16, 16, 0x32368913),        // only just BACK ON HIS HEELS
-    ("103 --cut 40 --bare", 0, 11, 0x059ad086),  // pulled forward
-    ("85 --cut 60", 0, 11, 0xeb347ccf),          // bald
-    ("85 --cut 60", 16, 16, 0x14942241),         // and his footer
-    ("9 --bare", 0, 11, 0xa066bfaa),             // pulled sideways
-    ("11 --cut 0 --bare", 1, 4, 0xc066091f),     // uncut, walking
-    ("11 --cut 0 --bare", 9, 11, 0xeb296e0b),    // and with the comb and the hat
-    ("11 --cut 1 --bare", 0, 0, 0xb38be6e6),     // barely cut, and in tears
+// Games keep these pictures, so none should change by accident. Each is here for a case that's
+// drawn in a way of its own. Change a checksum only when he's meant to look different.
+test "a sheet stays the same, byte for byte" with scenarios {
+  (arguments, checksum) = each(
+    ("9 --bare", 0x974c95c8),                       // pulled sideways
+    ("103 --cut 40 --bare", 0xd73a694f),            // pulled forward
+    ("85 --cut 51 --bare", 0xf06a1216),             // pulled backward, so he doesn't stoop to run
+    ("145 --cut 59", 0x350a07da),                   // only just BACK ON HIS HEELS
+    ("85 --cut 60", 0xcb7214b3),                    // bald, and STILL UPRIGHT
+    ("11 --cut 0 --bare", 0x3c5202cf),              // uncut, so he preens and smiles
+    ("11 --cut 1 --bare", 0x3c11c778),              // barely cut, and already in tears
+    ("-9223372036854775808 --cut 59", 0xa4c759fe),  // the longest seed in a footer
+    ("9 --bare --background 1a1e26", 0x9c9687a6),   // on the colour of his own eyes
   )
 
   with_tool(() => {
-    expect Int(checksum_of_rows(arguments, first, last)) == checksum
+    expect run_command("{arguments} -o a.ppm") == CommandResult {}
+    size = if arguments.contains("--bare") { "1536 1664" } else { "1664 1768" }
+    expect_picture("a.ppm", size, checksum)
+  })
+}
+
+test "an atlas stays the same, byte for byte" with scenarios {
+  with_tool(() => {
+    write_file("art/keep.txt", "keep\n")
+    expect run_command("23 --cut 50 --atlas art/tuft") == CommandResult {}
+    expect_picture("art/tuft.ppm", "1024 610", 0x358da998)
+    expect crc.crc32(0, saved("art/tuft.json")) == 0x4f9e5580
+    expect saved("art/tuft.json").contains(`"image":"tuft.ppm"`)
+    expect read_file("art/keep.txt") == "keep\n"
+  })
+}
+
+test "the sheet is a PPM whatever its file is called, and replaces that file" with scenarios {
+  with_tool(() => {
+    write_file("a.png", "old\n")
+    expect run_command("9 -c 0 -o a.png") == CommandResult {}
+    expect_picture("a.png", "1664 1768", 0x9d681721)
   })
 }
 
