@@ -2,6 +2,7 @@
 import file_details
 import tasks
 import server/scenarios { CommandResult, main_host, read_file, run_command, write_file }
+import ./disks { disk_contents, file_names }
 
 // The command `NAME RUN` saves the pair of that run.
 fn main() -> u8 {
@@ -23,8 +24,6 @@ fn pair_at(name: Str) -> Pair {
 }
 
 fn Pair.can_be_loaded(self) -> Bool { @json is some(text) and not text.is_empty() }
-
-fn file_names() -> List<Text> { main_host().edit_disk(disk => disk.files.keys().sorted()) }
 
 fn set_mode(path: Path, mode: Int) {
   main_host().run_function(() => file_details.chmod(path, mode) catch e { panic("{e}") })
@@ -136,17 +135,15 @@ fn Obstacle.put(self, at: Path) {
 
 fn Obstacle.blocks(self) -> Bool { self is :folder | :read_only | :link_to_nowhere }
 
-fn all_files() -> Map<Text, List<u8>> { main_host().edit_disk(disk => disk.files) }
-
 test "if either file can't be replaced, it's named, and nothing changes" with scenarios {
   (at_picture, at_json) = (each(Obstacle.all), each(Obstacle.all))
   with_start(:nothing, () => {
     at_picture.put("a.ppm")
     at_json.put("a.json")
-    before = all_files()
+    before = disk_contents()
     result = run_command("a new")
     if at_picture.blocks() or at_json.blocks() {
-      expect result.exit_code == 1 and all_files() == before
+      expect result.exit_code == 1 and disk_contents() == before
       expect result.stderr.contains(if at_picture.blocks() { "a.ppm" } else { "a.json" })
     } else {
       expect result == CommandResult {} and pair_at("a") == pair_of("new")
@@ -157,13 +154,13 @@ test "if either file can't be replaced, it's named, and nothing changes" with sc
 test "with too little room for both new files, nothing changes" with scenarios {
   (start, room) = (each(Start.all), each(0..40))
   with_start(start, () => {
-    before = all_files()
+    before = disk_contents()
     main_host().edit_disk(disk => { disk.free_bytes = room })
     result = run_command("a new")
     if room >= picture_of("new").size + json_of("new").size {
       expect result == CommandResult {} and pair_at(start.kept_as) == pair_of("new")
     } else {
-      expect result.exit_code == 1 and all_files() == before
+      expect result.exit_code == 1 and disk_contents() == before
       expect result.stderr.contains("a.ppm")
     }
   })
@@ -172,12 +169,12 @@ test "with too little room for both new files, nothing changes" with scenarios {
 test "whichever change the disk refuses, the JSON stays if the picture does" with scenarios {
   (start, step) = (each(Start.all), each(0..=24))
   with_start(start, () => {
-    (before, files) = (pair_at(start.kept_as), all_files())
+    (before, contents) = (pair_at(start.kept_as), disk_contents())
     main_host().edit_disk(disk => { disk.failing_changes = [step] })
     result = run_command("a new")
     left = pair_at(start.kept_as)
     if left.picture == before.picture {
-      expect result.exit_code == 1 and all_files() == files
+      expect result.exit_code == 1 and disk_contents() == contents
     } else {
       expect left == pair_of("new") or (result.exit_code == 1 and not left.can_be_loaded())
     }
@@ -188,11 +185,13 @@ test "whichever change the disk refuses, the JSON stays if the picture does" wit
 
 test "if there's no such folder, or it's read-only, the picture is named" with scenarios {
   with_start(:links, () => {
-    before = all_files()
+    before = disk_contents()
     set_mode("art", 0o555)
     name = each("nowhere/a", "art/a.ppm/a", "art/a")
     result = run_command("{name} new")
-    expect result.exit_code == 1 and result.stderr.contains("{name}.ppm") and all_files() == before
+    expect result.exit_code == 1
+      and result.stderr.contains("{name}.ppm")
+      and disk_contents() == before
   })
 }
 

@@ -1,11 +1,62 @@
-// These tests run the real main on a simulated machine.
+// These tests run the real main on a simulated machine. They cover the sheet, the atlas, the
+// background, the command line, and files that can't be saved, in that order.
 import crc
 import server/scenarios {
-  CommandResult, main_host, read_file, read_file_bytes, run_command, start_command, write_file,
+  CommandResult, read_file, read_file_bytes, run_command, start_command, write_file,
 }
+import ./disks { disk_contents, file_names }
 import ./picture { Pixel }
 
 fn with_tool(scene: fn()) { scenarios.run(main, autostart: false, scene) }
+
+fn saved(name: Str) -> List<u8> { read_file_bytes(name) else panic("it wasn't saved") }
+
+fn expect_picture(name: Str, size: Str, checksum: Int) {
+  expect saved(name).starts_with("P6\n{size}\n255\n")
+  expect Int(crc.crc32(0, saved(name))) == checksum
+}
+
+fn expect_atlas(name: Str, seed: Int, cut: Seconds, image: Str) {
+  victim = customer.visit(seed, cut)
+  packed = atlas.pack(sheet.draw(victim, :bare))
+  expect read_file_bytes("{name}.ppm") == packed.picture.ppm()
+  expect read_file("{name}.json") == aseprite.describe(packed, victim, image, background.slate)
+}
+
+// What a paint program would make of a saved picture of that size, and how many pixels it'd fill.
+fn recoloured(name: Str, size: Str, colour: Pixel) -> (List<u8>, Int) {
+  var file = saved(name), filled = 0
+  header = "P6\n{size}\n255\n"
+  expect file.starts_with(header)
+  for at in header.size..file.size by 3 {
+    if file[at..at + 3] != [0x25, 0x2d, 0x33] { continue }
+    for i, level in colour { file[at + i] = level }
+    filled += 1
+  }
+
+  (file, filled)
+}
+
+// The run ends with that code and a message that has all those words. It prints nothing else, and
+// no file or folder is made or changed.
+fn expect_failure(arguments: Str, exit_code: Int, words: [Str]) {
+  before = disk_contents()
+  result = run_command(arguments)
+  expect result.exit_code == exit_code and result.stdout == ""
+  for word in words { expect result.stderr.contains(word) }
+  expect disk_contents() == before
+}
+
+// A bad command line neither makes a file nor replaces one.
+fn expect_refused(arguments: Str, words: [Str]) {
+  with_tool(() => {
+    expect_failure(arguments, 2, words)
+    for file in ["a.ppm", "tower.json", "art/keep.txt"] { write_file(file, "old\n") }
+    expect_failure(arguments, 2, words)
+  })
+}
+
+// The sheet
 
 test "saves the sheet for that seed and moment" with scenarios {
   with_tool(() => {
@@ -21,38 +72,20 @@ test "with no options, it's a chalkboard and the power fails after 40 seconds" w
   })
 }
 
+test "the sheet is a PPM whatever its file is called, and replaces that file" with scenarios {
+  with_tool(() => {
+    write_file("a.png", "old\n")
+    expect run_command("9 -c 0 -o a.png") == CommandResult {}
+    expect_picture("a.png", "1664 1768", 0x9d681721)
+  })
+}
+
 test "the sheet isn't printed to a terminal" with scenarios {
   with_tool(() => {
     tool = start_command("9", has_terminal: true)
     expect tool.wait_for_exit(1s) == 2
     expect not tool.terminal_output().contains("P6")
   })
-}
-
-test "a bad command line is refused, and saves nothing" with scenarios {
-  with_tool(() => {
-    for arguments in ["", "bob", "1 2", "1 --cut 61", "1 --cut -1", "1 --cut 2.5"] {
-      result = run_command("{arguments} -o a.ppm")
-      expect result.exit_code == 2 and result.stdout == "" and result.stderr != ""
-      expect read_file_bytes("a.ppm") is none
-    }
-  })
-}
-
-test "a seed that's out of range is sent to --help, which gives the range" with scenarios {
-  with_tool(() => {
-    for seed in ["9223372036854775808", "-9223372036854775809"] {
-      result = run_command("{seed} -o a.ppm")
-      expect result.exit_code == 2 and result.stderr.contains("out of range (see --help)")
-    }
-
-    expect run_command("--help").stdout.contains("from -2^63 to 2^63 - 1")
-  })
-}
-
-fn expect_picture(name: Str, size: Str, checksum: Int) {
-  expect saved(name).starts_with("P6\n{size}\n255\n")
-  expect Int(crc.crc32(0, saved(name))) == checksum
 }
 
 // Games keep these pictures, so none should change by accident. Each is here for a case that's
@@ -77,31 +110,7 @@ test "a sheet stays the same, byte for byte" with scenarios {
   })
 }
 
-test "an atlas stays the same, byte for byte" with scenarios {
-  with_tool(() => {
-    write_file("art/keep.txt", "keep\n")
-    expect run_command("23 --cut 50 --atlas art/tuft") == CommandResult {}
-    expect_picture("art/tuft.ppm", "1024 610", 0x358da998)
-    expect crc.crc32(0, saved("art/tuft.json")) == 0x4f9e5580
-    expect saved("art/tuft.json").contains(`"image":"tuft.ppm"`)
-    expect read_file("art/keep.txt") == "keep\n"
-  })
-}
-
-test "the sheet is a PPM whatever its file is called, and replaces that file" with scenarios {
-  with_tool(() => {
-    write_file("a.png", "old\n")
-    expect run_command("9 -c 0 -o a.png") == CommandResult {}
-    expect_picture("a.png", "1664 1768", 0x9d681721)
-  })
-}
-
-fn expect_atlas(name: Str, seed: Int, cut: Seconds, image: Str) {
-  victim = customer.visit(seed, cut)
-  packed = atlas.pack(sheet.draw(victim, :bare))
-  expect read_file_bytes("{name}.ppm") == packed.picture.ppm()
-  expect read_file("{name}.json") == aseprite.describe(packed, victim, image, background.slate)
-}
+// The atlas
 
 test "--atlas replaces its two files, and prints nothing" with scenarios {
   with_tool(() => {
@@ -120,68 +129,11 @@ test "--atlas follows --cut but not --bare, and the image's name has no folders"
   })
 }
 
-test "--help covers standing and the atlas" with scenarios {
-  with_tool(() => {
-    help = run_command("--help").stdout
-    for words in ["stands", "--atlas NAME", "NAME.ppm", "NAME.json"] { expect help.contains(words) }
-  })
-}
-
 test "--atlas works at a terminal" with scenarios {
   with_tool(() => {
     tool = start_command("9 --atlas tower", has_terminal: true)
     expect tool.wait_for_exit(1m) == 0
     expect tool.terminal_output().is_empty() and read_file("tower.json") is not none
-  })
-}
-
-test "--atlas is refused with -o, or with no name for its files, and saves nothing" with scenarios {
-  with_tool(() => {
-    write_file("art/keep.txt", "keep\n")
-    for arguments in ["--atlas tower -o other.ppm", "--atlas art/", "--atlas /", "--atlas="] {
-      result = run_command("9 {arguments}")
-      expect result.exit_code == 2 and result.stdout == "" and result.stderr.contains("--atlas")
-    }
-
-    for name in ["tower", "other", "art", "art/", ""] {
-      expect read_file_bytes("{name}.ppm") is none and read_file_bytes("{name}.json") is none
-    }
-  })
-}
-
-test "if the atlas's picture can't be saved, its JSON isn't either" with scenarios {
-  with_tool(() => {
-    write_file("taken.ppm/keep.txt", "keep\n")
-    for name in ["nowhere/tower", "taken"] {
-      result = run_command("9 --atlas {name}")
-      expect result.exit_code == 1 and result.stdout == "" and result.stderr.contains("{name}.ppm")
-      expect read_file_bytes("{name}.ppm") is none and read_file_bytes("{name}.json") is none
-    }
-  })
-}
-
-test "if the atlas's JSON can't be saved, no picture is made" with scenarios {
-  with_tool(() => {
-    write_file("taken.json/keep.txt", "keep\n")
-    result = run_command("9 --atlas taken")
-    expect result.exit_code == 1 and result.stdout == "" and result.stderr.contains("taken.json")
-    expect file_names() == ["taken.json/keep.txt"]
-    expect read_file("taken.json/keep.txt") == "keep\n"
-  })
-}
-
-test "if one of the atlas's files is a folder, the other stays as it was" with scenarios {
-  (name, folder, other) =
-    each(("taken", "taken.json", "taken.ppm"), ("held", "held.ppm", "held.json"))
-
-  with_tool(() => {
-    write_file("{folder}/keep.txt", "keep\n")
-    write_file(other, "old\n")
-    before = file_names()
-    result = run_command("11 --atlas {name}")
-    expect result.exit_code == 1 and result.stdout == "" and result.stderr.contains(folder)
-    expect read_file_bytes(other) == "old\n".bytes and read_file("{folder}/keep.txt") == "keep\n"
-    expect file_names() == before
   })
 }
 
@@ -201,23 +153,18 @@ test "each atlas leaves just its two files, which agree" with scenarios {
   })
 }
 
-fn file_names() -> List<Text> { main_host().edit_disk(disk => disk.files.keys().sorted()) }
-
-fn saved(name: Str) -> List<u8> { read_file_bytes(name) else panic("it wasn't saved") }
-
-// What a paint program would make of a saved picture of that size, and how many pixels it'd fill.
-fn recoloured(name: Str, size: Str, colour: Pixel) -> (List<u8>, Int) {
-  var file = saved(name), filled = 0
-  header = "P6\n{size}\n255\n"
-  expect file.starts_with(header)
-  for at in header.size..file.size by 3 {
-    if file[at..at + 3] != [0x25, 0x2d, 0x33] { continue }
-    for i, level in colour { file[at + i] = level }
-    filled += 1
-  }
-
-  (file, filled)
+test "an atlas stays the same, byte for byte" with scenarios {
+  with_tool(() => {
+    write_file("art/keep.txt", "keep\n")
+    expect run_command("23 --cut 50 --atlas art/tuft") == CommandResult {}
+    expect_picture("art/tuft.ppm", "1024 610", 0x358da998)
+    expect crc.crc32(0, saved("art/tuft.json")) == 0x4f9e5580
+    expect saved("art/tuft.json").contains(`"image":"tuft.ppm"`)
+    expect read_file("art/keep.txt") == "keep\n"
+  })
 }
+
+// The background
 
 test "--background fills a bare sheet's empty space, and nothing else" with scenarios {
   with_tool(() => {
@@ -252,38 +199,66 @@ test "giving the default background changes nothing" with scenarios {
   })
 }
 
-test "--background is refused for a chalkboard or a bad colour, and saves nothing" with scenarios {
-  arguments = each(
-    "--background ff00ff -o a.ppm",
-    "--background 252d33 -o a.ppm",
-    "--background ff00ff",
-    "--bare --background f0f -o a.ppm",
-    "--bare --background magenta",
-    "--bare --background 0xff00ff -o a.ppm",
-    "--bare --background ff00ff00 -o a.ppm",
-    "--bare --background= -o a.ppm",
-    "--bare --background -o a.ppm",
-    "--bare -o a.ppm --background",
-    "--atlas tower --background ff00fg",
+// The command line
+
+const help = """
+  usage: half-a-haircut [options] SEED
+  Draws a PPM sprite sheet of a barber's customer, with the hair that he had left when the power
+  went out. Its 16 rows show the mirror, his walks and runs, the comb-over, the hat, the barber,
+  and how he stands.
+    SEED                 a whole number from -2^63 to 2^63 - 1, which picks the customer
+    -c, --cut SECONDS    when the power fails, from 0 to 60 seconds into the haircut (40 by default)
+    --bare               draw only the sprites, on one flat colour, for a game
+    -o, --out FILE       where to save the sheet, in place of standard output
+    --atlas NAME         for a game engine, in place of the sheet: save the frames, trimmed and packed,
+                         in NAME.ppm, and their places, rates and speeds in NAME.json, as Aseprite does
+                         (not with -o, and --bare changes nothing)
+    --background COLOUR  the colour behind the sprites, with --bare or --atlas: six hexadecimal digits
+                         for red, green and blue, such as ff00ff or '#FF00FF' (252d33 by default)
+    -h, --help
+  """
+
+test "--help covers the rows and every option, and saves nothing" with scenarios {
+  with_tool(() => {
+    expect run_command("--help") == CommandResult { stdout: "{help}\n" }
+    expect file_names().is_empty()
+  })
+}
+
+test "a bad command line is refused, and the message says what's at fault" with scenarios {
+  (arguments, words) = each(
+    ("-o a.ppm", "SEED"),
+    ("bob -o a.ppm", "SEED"),
+    ("1 2 -o a.ppm", "SEED"),
+    ("9 --cut 61 -o a.ppm", "--cut"),
+    ("9 --cut -1 -o a.ppm", "--cut"),
+    ("9 --cut 2.5 -o a.ppm", "--cut"),
+    ("9 --atlas tower -o other.ppm", "--atlas"),
+    ("9 --atlas art/", "--atlas"),
+    ("9 --atlas /", "--atlas"),
+    ("9 --atlas=", "--atlas"),
+    ("9 --background ff00ff -o a.ppm", "--background"),
+    ("9 --background 252d33 -o a.ppm", "--background"),
+    ("9 --background ff00ff", "--background"),
+    ("9 --bare --background f0f -o a.ppm", "--background"),
+    ("9 --bare --background magenta", "--background"),
+    ("9 --bare --background 0xff00ff -o a.ppm", "--background"),
+    ("9 --bare --background ff00ff00 -o a.ppm", "--background"),
+    ("9 --bare --background= -o a.ppm", "--background"),
+    ("9 --bare --background -o a.ppm", "--background"),
+    ("9 --bare -o a.ppm --background", "--background"),
+    ("9 --atlas tower --background ff00fg", "--background"),
   )
 
-  with_tool(() => {
-    write_file("tower.json", "old\n")
-    result = run_command("9 {arguments}")
-    expect result.exit_code == 2 and result.stdout == "" and result.stderr.contains("--background")
-    expect read_file_bytes("a.ppm") is none and read_file_bytes("tower.ppm") is none
-    expect read_file("tower.json") == "old\n"
-  })
+  expect_refused(arguments, [words])
 }
 
-test "--help covers the background" with scenarios {
-  with_tool(() => {
-    help = run_command("--help").stdout
-    for words in ["--background COLOUR", "hexadecimal", "252d33"] { expect help.contains(words) }
-  })
+test "a seed that's out of range is refused, and sent to --help" with scenarios {
+  seed = each("9223372036854775808", "-9223372036854775809")
+  expect_refused("{seed} -o a.ppm", ["SEED", "out of range (see --help)"])
 }
 
-test "an option that's given twice is refused by name, and nothing is written" with scenarios {
+test "an option that's given twice is refused by name" with scenarios {
   (arguments, option) = each(
     ("--bare --background bad --background ff00ff -o a.ppm", "--background"),
     ("--atlas a --background=ff00ff --background=ff00ff", "--background"),
@@ -297,16 +272,31 @@ test "an option that's given twice is refused by name, and nothing is written" w
     ("--out a.ppm -oa.ppm", "--out"),
   )
 
-  with_tool(() => {
-    result = run_command("9 {arguments}")
-    expect result.exit_code == 2 and result.stdout == "" and file_names().is_empty()
-    expect result.stderr.contains(option) and result.stderr.contains("twice")
-  })
+  expect_refused("9 {arguments}", [option, "twice"])
 }
 
 test "--bare may be repeated" with scenarios {
   with_tool(() => {
     expect run_command("9 --bare --bare -o a.ppm") == CommandResult {}
     expect saved("a.ppm") == sheet.draw(customer.visit(9, 40), :bare).ppm()
+  })
+}
+
+// Files that can't be saved. atlas_files.tests tries many more obstacles, on smaller files.
+
+test "a missing folder isn't made, and the picture is named" with scenarios {
+  with_tool(() => {
+    expect_failure("9 -o nowhere/a.ppm", 1, ["nowhere/a.ppm"])
+    expect_failure("9 --atlas nowhere/tower", 1, ["nowhere/tower.ppm"])
+  })
+}
+
+test "if one of the atlas's files is a folder, the other isn't made or changed" with scenarios {
+  (folder, other) = each(("taken.json", "taken.ppm"), ("taken.ppm", "taken.json"))
+  with_tool(() => {
+    write_file("{folder}/keep.txt", "keep\n")
+    expect_failure("9 --atlas taken", 1, [folder])
+    write_file(other, "old\n")
+    expect_failure("11 --atlas taken", 1, [folder])
   })
 }
