@@ -1,8 +1,8 @@
-import ./balance { Lean }
 import ./frames { dots_of }
 import ./hair { Seconds }
-import ./heads
-import ./posture
+
+// For animations.tests.
+pub fn pose_in(victim: Victim, number: FrameNumber) -> Pose { act(victim, number) }
 
 // How far past the middle of the head the end of the furthest lock is.
 fn furthest(victim: Victim, number: FrameNumber) -> F32 {
@@ -32,32 +32,4 @@ test "a bald man combs nothing" (seed: Int, number: FrameNumber) {
   var victim = customer.visit(seed, 60)
   victim.customer.looks.has_moustache = false
   expect dots_of(draw(victim, number), :hair).is_empty()
-}
-
-test "the patch stays put, and the hair starts and ends where it grew" (
-  seed: Int,
-  cut: Seconds,
-  number: FrameNumber,
-) {
-  victim = heads.without_moustache(seed, cut)
-  (frame, pose) = (draw(victim, number), act(victim, number))
-  degrees = figure.facing_across_patch(victim.customer.hairdo)
-  heads.expect_patch(frame, degrees, victim, pose)
-  if number is not 2..=8 { heads.expect_hair(frame, degrees, victim, pose) }
-}
-
-test "he leans toward the hair unless it's combed over, and stands straight when he's bald" (
-  seed: Int,
-  lean: Lean,
-) {
-  (victim, bald) = (customer.visit(seed, 40), customer.visit(seed, 60))
-  for number in 0..12 {
-    if number is 5..=7 {
-      posture.expect_straight(act(Victim { ..victim, lean }, number))
-    } else {
-      posture.expect_follows(victim, lean, laden => act(laden, number))
-    }
-
-    posture.expect_straight(act(bald, number))
-  }
 }

@@ -1,11 +1,15 @@
 import ./balance { Lean }
 import ./canvas { Ink }
 import ./customer { Physique }
-import ./frames { Dot, difference, dots_of, mean_column, mean_depth }
+import ./frames { Dot, dots_of, mean_column, mean_depth }
 import ./hair { Seconds }
-import ./heads
 import ./posture
 import ./pose { FrameNumber }
+
+// For animations.tests too.
+pub fn pose_in(victim: Victim, gait: Gait, number: FrameNumber) -> Pose {
+  stagger(victim, gait, F32(number) / 12)
+}
 
 fn cycle(victim: Victim, gait: Gait, facing: Facing) -> List<Canvas> {
   List.filled_by(12, i => draw(victim, gait, facing, F32(i) / 12))
@@ -33,7 +37,7 @@ test "a planted foot slides back by whole pixels, the same each frame" (seed: In
   victim = customer.visit(seed, cut)
   (gait, pixels) = each((Gait.walk, F32(2)), (Gait.run, F32(4)))
   foot = List.filled_by(5, i => {
-    yaw(Facing.right.degrees).rotate(stagger(victim, gait, F32(i) / 12).feet[0].at)
+    yaw(Facing.right.degrees).rotate(pose_in(victim, gait, i).feet[0].at)
   })
 
   for i in 1..5 {
@@ -65,132 +69,42 @@ test "the shaved patch stays on one side of his head whichever way he faces" (se
   }
 }
 
-// The angles are written out again, so that this checks the table of facings too.
-fn expect_same_head_all_ways(victim: Victim, gait: Gait, number: FrameNumber) {
-  phase = F32(number) / 12
-  pose = stagger(victim, gait, phase)
-  for (facing, degrees) in [
-    (Facing.down, 0),
-    (Facing.left, -60),
-    (Facing.right, 60),
-    (Facing.up, 180),
-  ] {
-    frame = draw(victim, gait, facing, phase)
-    heads.expect_patch(frame, F32(degrees), victim, pose)
-    heads.expect_hair(frame, F32(degrees), victim, pose)
-  }
-}
-
-test "the patch and the hair keep their places on his head whichever way he faces" (
-  seed: Int,
-  cut: Seconds,
-  gait: Gait,
-  number: FrameNumber,
-) {
-  expect_same_head_all_ways(heads.without_moustache(seed, cut), gait, number)
-}
-
-test "no frame going left is a flipped frame going right, even uncut or bald" (seed: Int) {
-  victim = customer.visit(seed, each(0, 35, 60))
-  for gait in Gait.all {
-    left = draw(victim, gait, :left, F32(seed.floor_mod(12)) / 12)
-    expect cycle(victim, gait, :right).all(right => difference(left, right, flip_b: true) > 10)
-  }
-}
-
-// The frame that comes nearest to a flip is the one half a cycle on, where his feet have swapped.
-fn expect_no_flip(victim: Victim, gait: Gait, number: Int) {
-  left = draw(victim, gait, :left, F32(number) / 12)
-  right = draw(victim, gait, :right, F32((number + 6) % 12) / 12)
-  expect difference(left, right, flip_b: true) > 10
-}
-
-test "no frame going left is a flipped frame going right, part way through" (
-  seed: Int,
-  cut: Seconds,
-  gait: Gait,
-) {
-  victim = customer.visit(seed, cut)
-  for number in 0..12 { expect_no_flip(victim, gait, number) }
-}
-
-test "no second of a haircut moves the patch or gives a flipped frame" {
-  cut = each(0..=60)
-  victim = heads.without_moustache(cut, cut)
-  for gait in Gait.all {
-    expect_same_head_all_ways(victim, gait, cut % 12)
-    expect_no_flip(victim, gait, cut % 12)
-  }
-}
-
-// Seed 147 is a pear in stripes, whose towel used to sink into his belly.
-test "the towel tells his sides apart when his hair can't, whatever his physique" {
-  var victim = customer.visit(147, each(0, 60))
-  victim.customer.looks.physique = each(Physique.all)
-  for gait in Gait.all {
-    for number in 0..12 { expect_no_flip(victim, gait, number) }
-  }
-}
-
 test "he carries his head toward the hair all the way around" (seed: Int, cut: Seconds) {
   victim = customer.visit(seed, cut)
-  for i in 0..12 {
-    pose = stagger(victim, :walk, F32(i) / 12)
-    spine = pose.skull().at - pose.hips.at
+  for number in 0..12 {
+    pose = pose_in(victim, :walk, number)
+    spine = posture.spine(pose)
     if victim.lean.left.abs() >= 3 { expect spine.x * F32(victim.lean.left) > 0 }
     if victim.lean.forward.abs() >= 3 { expect spine.z * F32(victim.lean.forward) > 0 }
     if victim.lean.forward < 0 { expect pose.feet.any(foot => foot.toes_up > 0) }
   }
 }
 
-test "he leans toward the hair in every frame of a walk or a run" (
-  seed: Int,
-  lean: Lean,
-  gait: Gait,
-) {
-  victim = customer.visit(seed, 40)
-  for number in 0..12 {
-    posture.expect_follows(victim, lean, laden => stagger(laden, gait, F32(number) / 12))
-  }
-}
-
-test "a bald man walks straight, and only stoops forward to run" (seed: Int) {
+test "a bald man stoops straight ahead to run" (seed: Int) {
   bald = customer.visit(seed, 60)
   for number in 0..12 {
-    posture.expect_straight(stagger(bald, :walk, F32(number) / 12))
-    running = stagger(bald, :run, F32(number) / 12)
-    spine = running.skull().at - running.hips.at
+    spine = posture.spine(pose_in(bald, :run, number))
     expect spine.x.abs() < 0.001 and spine.z > 2
   }
 }
 
 // How many pixels his head is behind his hips in each frame, along the way that he's going.
 fn head_behind(victim: Victim, gait: Gait) -> List<F32> {
-  List.filled_by(12, number => -posture.spine(stagger(victim, gait, F32(number) / 12)).z)
+  List.filled_by(12, number => -posture.spine(pose_in(victim, gait, number)).z)
 }
 
 test "a back tuft still tips him when he runs" {
   (seed, cut) = each((85, 51), (145, 59), (23, 0))
-  victim = heads.without_moustache(seed, cut)
+  victim = customer.visit(seed, cut)
   behind = head_behind(victim, :run)
-  for number, pixels in behind {
-    expect pixels > 0
-    expect_same_head_all_ways(victim, :run, number)  // All four runs draw his head there.
-  }
-
+  expect behind.all(pixels => pixels > 0)
   if seed == 85 { expect behind.sum() / 12 >= 3.8 }
   if seed == 145 { expect victim.lean.forward == -10 }
 }
 
 // Only his physique and his lean decide where his head goes, so the next tests try all of them.
-fn built_like(physique: Physique) -> Victim {
-  var victim = customer.visit(85, 51)
-  victim.customer.looks.physique = physique
-  victim
-}
-
 test "from 10 degrees backward, he runs with his head behind his hips, much as he walks" {
-  var victim = built_like(each(Physique.all))
+  var victim = posture.built_like(each(Physique.all))
   for left in -24..=24 {
     for forward in -24..=-10 {
       victim.lean = Lean { left, forward }
@@ -202,7 +116,7 @@ test "from 10 degrees backward, he runs with his head behind his hips, much as h
 }
 
 test "each degree of backward lean takes his head further back, and never with a jump" {
-  var victim = built_like(each(Physique.all))
+  var victim = posture.built_like(each(Physique.all))
   gait = each(Gait.all)
   for left in -24..=24 {
     for forward in -23..=0 {
@@ -215,14 +129,14 @@ test "each degree of backward lean takes his head further back, and never with a
 }
 
 test "a man who isn't pulled backward stoops a full 16 degrees to run" {
-  var victim = built_like(each(Physique.all))
+  var victim = posture.built_like(each(Physique.all))
   up = vec3(0, 1, 0)
   for left in -24..=24 {
     for forward in 0..=24 {
       victim.lean = Lean { left, forward }
       for number in 0..12 {
-        walking = stagger(victim, :walk, F32(number) / 12).hips.turn.rotate(up)
-        running = stagger(victim, :run, F32(number) / 12).hips.turn.rotate(up)
+        walking = pose_in(victim, :walk, number).hips.turn.rotate(up)
+        running = pose_in(victim, :run, number).hips.turn.rotate(up)
         expect (running - tip(0, 16).rotate(walking)).length() < 0.001
       }
     }

@@ -1,8 +1,8 @@
-import ./balance { Lean }
 import ./frames { dots, dots_of, mean_column, mean_row }
 import ./hair { Seconds }
-import ./heads
-import ./posture
+
+// For animations.tests.
+pub fn pose_in(victim: Victim, number: FrameNumber) -> Pose { act(victim, number) }
 
 fn expect_hat_in_touch(victim: Victim) {
   for number in 2..=9 {
@@ -56,28 +56,5 @@ test "the hat doesn't climb from a lone horn or ball up onto his scalp" {
   rows = List.filled_by(12, number => mean_row(dots_of(draw(victim, number), :hat)))
   for number in 3..12 {
     expect rows[2..number].all(earlier => rows[number] > earlier - 1)
-  }
-}
-
-test "the patch and the hair keep their places on his head" (
-  seed: Int,
-  cut: Seconds,
-  number: FrameNumber,
-) {
-  victim = heads.without_moustache(seed, cut)
-  (frame, pose) = (draw(victim, number), act(victim, number))
-  degrees = figure.facing_across_patch(victim.customer.hairdo)
-  heads.expect_patch(frame, degrees, victim, pose)
-  heads.expect_hair(frame, degrees, victim, pose)
-}
-
-test "he leans toward the hair in every frame, and stands straight when he's bald" (
-  seed: Int,
-  lean: Lean,
-) {
-  (victim, bald) = (customer.visit(seed, 40), customer.visit(seed, 60))
-  for number in 0..12 {
-    posture.expect_follows(victim, lean, laden => act(laden, number))
-    posture.expect_straight(act(bald, number))
   }
 }

@@ -1,8 +1,10 @@
-import ./balance { Lean }
 import ./frames { difference, dots_of, mean_column }
 import ./hair { Seconds }
 import ./heads
 import ./posture
+
+// For animations.tests.
+pub fn pose_in(victim: Victim, number: FrameNumber) -> Pose { act(victim, number) }
 
 test "the mirror shows him the other way around" {
   for seed in 0..40 {
@@ -25,29 +27,6 @@ test "he's happy until he sees it, and ends in tears" (seed: Int) {
   victim = customer.visit(seed, 40)
   expect act(victim, 0).face.mouth == :smile and dots_of(draw(victim, 0), :water).is_empty()
   expect not dots_of(draw(victim, 11), :water).is_empty()
-}
-
-test "the patch and the hair keep their places on his head" (
-  seed: Int,
-  cut: Seconds,
-  number: FrameNumber,
-) {
-  victim = heads.without_moustache(seed, cut)
-  (frame, pose) = (draw(victim, number), act(victim, number))
-  degrees = F32(victim.customer.hairdo.first.sign) * 35
-  heads.expect_patch(frame, degrees, victim, pose)
-  heads.expect_hair(frame, degrees, victim, pose)
-}
-
-test "he leans toward the hair in every frame, and stands straight when he's bald" (
-  seed: Int,
-  lean: Lean,
-) {
-  (victim, bald) = (customer.visit(seed, 40), customer.visit(seed, 60))
-  for number in 0..12 {
-    posture.expect_follows(victim, lean, laden => act(laden, number))
-    posture.expect_straight(act(bald, number))
-  }
 }
 
 // The mirror stands at a depth of -50, with the reflection behind it. Marks are in front of him.
@@ -98,13 +77,6 @@ test "an uncut man preens all through the row, and so does his reflection" (seed
     if number == 0 { continue }
     expect difference(frame, row[number - 1]) > 20
     expect reflections[number] != reflections[number - 1]
-  }
-}
-
-test "an uncut man's hair tips him in every frame" (seed: Int, lean: Lean) {
-  uncut = customer.visit(seed, 0)
-  for number in 0..12 {
-    posture.expect_follows(uncut, lean, laden => act(laden, number))
   }
 }
 

@@ -1,8 +1,15 @@
 // Checks of how a pose carries its hair, for the other tests.
 import shading { Vec3, vec3 }
 import ./balance { Lean }
-import ./customer { Victim }
+import ./customer { Physique, Victim }
 import ./pose { Pose }
+
+// A bald man with no lean, for tests that try every physique, and give him leans of their own.
+pub fn built_like(physique: Physique) -> Victim {
+  var victim = customer.visit(85, 60)
+  victim.customer.looks.physique = physique
+  victim
+}
 
 // From the middle of his hips to the middle of his head.
 pub fn spine(pose: Pose) -> Vec3 { pose.skull().at - pose.hips.at }

@@ -2,22 +2,17 @@ import ./balance { Lean }
 import ./customer { Physique }
 import ./frames { difference, dots_of }
 import ./hair { Seconds }
-import ./heads
 import ./posture
 import ./space
+
+// For animations.tests.
+pub fn pose_in(victim: Victim, number: FrameNumber) -> Pose { sway(victim, number) }
 
 fn cycle(victim: Victim, facing: Facing) -> List<Canvas> {
   List.filled_by(12, number => draw(victim, facing, number))
 }
 
 // Only his physique and his lean decide how he stands, so some tests try all of them.
-fn built_like(physique: Physique, lean: Lean) -> Victim {
-  var victim = customer.visit(85, 60)
-  victim.customer.looks.physique = physique
-  victim.lean = lean
-  victim
-}
-
 fn for_every_lean(check: fn(Lean)) {
   for left in -24..=24 {
     for forward in -24..=24 { check(Lean { left, forward }) }
@@ -32,7 +27,7 @@ fn travel(victim: Victim) -> List<F32> {
 }
 
 test "his feet stay planted" {
-  var victim = built_like(each(Physique.all), Lean { left: 0, forward: 0 })
+  var victim = posture.built_like(each(Physique.all))
   for_every_lean(lean => {
     victim.lean = lean
     feet = sway(victim, 0).feet
@@ -54,15 +49,15 @@ test "his soles are drawn on the same pixels in every frame" (
 
 // A shoe is 4 pixels tall, and a hand's radius is 2.3.
 test "his hands never hang as low as his shoes" {
-  var victim = built_like(each(Physique.all), Lean { left: 0, forward: 0 })
+  var victim = posture.built_like(each(Physique.all))
   for_every_lean(lean => {
     victim.lean = lean
     for number in 0..12 { expect sway(victim, number).hands.all(hand => hand.y > 7) }
   })
 }
 
-test "he leans toward the hair in every frame, and so never passes upright" {
-  victim = built_like(each(Physique.all), Lean { left: 0, forward: 0 })
+test "he never passes upright, whatever his physique and lean" {
+  victim = posture.built_like(each(Physique.all))
   for_every_lean(lean => {
     for number in 0..12 {
       posture.expect_follows(victim, lean, laden => sway(laden, number))
@@ -71,7 +66,7 @@ test "he leans toward the hair in every frame, and so never passes upright" {
 }
 
 test "he's dragged over slowly, and hauls himself back faster" {
-  var victim = built_like(each(Physique.all), Lean { left: 0, forward: 0 })
+  var victim = posture.built_like(each(Physique.all))
   for_every_lean(lean => {
     if lean == Lean { left: 0, forward: 0 } { return }
     victim.lean = lean
@@ -89,7 +84,7 @@ fn sway_width(victim: Victim) -> F32 {
 }
 
 test "each degree of lean widens the sway" {
-  var victim = built_like(each(Physique.all), Lean { left: 0, forward: 0 })
+  var victim = posture.built_like(each(Physique.all))
   for_every_lean(lean => {
     victim.lean = lean
     width = sway_width(victim)
@@ -105,7 +100,7 @@ test "each degree of lean widens the sway" {
 }
 
 test "with no lean he stands straight, and breathes, blinks and fidgets" {
-  bald = built_like(each(Physique.all), Lean { left: 0, forward: 0 })
+  bald = posture.built_like(each(Physique.all))
   row = List.filled_by(12, number => sway(bald, number))
   for pose in row {
     posture.expect_straight(pose)
@@ -128,8 +123,8 @@ test "no frame is the same as the one before" (seed: Int, cut: Seconds, facing: 
 }
 
 test "he moves in every frame with little or no lean, even from behind" {
-  lean = Lean { left: each(-1, 0, 1), forward: each(-1, 0, 1) }
-  var victim = built_like(each(Physique.all), lean)
+  var victim = posture.built_like(each(Physique.all))
+  victim.lean = Lean { left: each(-1, 0, 1), forward: each(-1, 0, 1) }
   victim.customer.looks.has_stripes = false
   for facing in Facing.all { expect_moves_in_every_frame(victim, facing) }
 }
@@ -142,35 +137,4 @@ test "he's pleased if he's uncut, and glum from the first second" {
     expect (look.mouth, look.worry > 0)
       == if cut == 0 { (face.Mouth.smile, false) } else { (face.Mouth.frown, true) }
   }
-}
-
-test "the patch and the hair keep their places on his head whichever way he faces" (
-  seed: Int,
-  cut: Seconds,
-  number: FrameNumber,
-) {
-  victim = heads.without_moustache(seed, cut)
-  pose = sway(victim, number)
-  for (facing, degrees) in [(Facing.down, 0), (:left, -60), (:right, 60), (:up, 180)] {
-    frame = draw(victim, facing, number)
-    heads.expect_patch(frame, F32(degrees), victim, pose)
-    heads.expect_hair(frame, F32(degrees), victim, pose)
-  }
-}
-
-fn expect_no_flip(victim: Victim) {
-  rights = cycle(victim, :right)
-  for left in cycle(victim, :left) {
-    expect rights.all(right => difference(left, right, flip_b: true) > 10)
-  }
-}
-
-test "no frame facing left is a flipped frame facing right" (seed: Int, cut: Seconds) {
-  expect_no_flip(customer.visit(seed, cut))
-}
-
-test "his sides differ even when he's uncut or bald, whatever his physique" {
-  var victim = customer.visit(147, each(0, 60))
-  victim.customer.looks.physique = each(Physique.all)
-  expect_no_flip(victim)
 }
