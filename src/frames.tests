@@ -18,6 +18,14 @@ pub fn dots(frame: Canvas) -> List<Dot> {
 
 pub fn dots_of(frame: Canvas, ink: Ink) -> List<Dot> { dots(frame).filter(dot => dot.ink == ink) }
 
+// How deep the mirror stands. He's in front of it, and his reflection is behind it. This is written
+// out again, so that it checks mirror.stet's.
+pub const mirror_depth: F32 = -50
+
+pub fn in_person(dots: [Dot]) -> List<Dot> { dots.filter(dot => dot.depth > mirror_depth) }
+
+pub fn in_mirror(dots: [Dot]) -> List<Dot> { dots.filter(dot => dot.depth < mirror_depth) }
+
 pub fn mean_column(dots: [Dot]) -> F64 { F64(dots.sum(dot => dot.column)) / F64(dots.size) }
 
 pub fn mean_row(dots: [Dot]) -> F64 { F64(dots.sum(dot => dot.row)) / F64(dots.size) }

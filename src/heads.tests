@@ -2,7 +2,7 @@
 import shading { Vec3, vec3 }
 import ./canvas { Canvas }
 import ./customer { Victim }
-import ./frames { Dot, dots }
+import ./frames { Dot, dots, in_person }
 import ./hair { Seconds, Spot }
 import ./pose { Pose }
 import ./space
@@ -39,7 +39,7 @@ pub fn expect_patch(frame: Canvas, degrees: F32, victim: Victim, pose: Pose) {
   facing = bearings(degrees)
   middle = seen_at(Spot { left: 0, up: 0, forward: 0 }, pose, facing)
   roots = victim.haircut.shaved.map(lock => seen_at(lock.root, pose, facing))
-  for dot in in_person(frame) {
+  for dot in in_person(dots(frame)) {
     if dot.ink == :stubble { expect roots.any(root => distance(dot, root) < 2.3) }
     if dot.ink == :skin and distance(dot, middle) < 10.05 {
       expect roots.all(root => distance(dot, root) > 2.2)
@@ -58,7 +58,7 @@ pub fn expect_hair(frame: Canvas, degrees: F32, victim: Victim, pose: Pose) {
   }))
 
   puffs = locks.flat_map(lock => lock)
-  for dot in in_person(frame) {
+  for dot in in_person(dots(frame)) {
     if dot.ink != :hair { continue }
     expect puffs.any(((at, radius, swing)) => distance(dot, at) < radius + swing + 0.01)
       or locks.any(lock => is_on_thread(dot, lock))
@@ -83,6 +83,3 @@ fn is_on_thread(dot: Dot, puffs: [(Vec3, F32, F32)]) -> Bool {
 
   false
 }
-
-// This leaves out his reflection.
-fn in_person(frame: Canvas) -> List<Dot> { dots(frame).filter(dot => dot.depth > -50) }

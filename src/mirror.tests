@@ -1,4 +1,4 @@
-import ./frames { difference, dots_of, mean_column }
+import ./frames { difference, dots_of, in_mirror, in_person, mean_column }
 import ./hair { Seconds }
 import ./heads
 import ./posture
@@ -12,13 +12,9 @@ test "the mirror shows him the other way around" {
     if victim.customer.style != :chimneys { continue }
     frame = draw(victim, 4)
     sign = F64(victim.customer.hairdo.first.sign)
-
-    // The reflection is the furthest thing from us.
     (hair, skin) = (dots_of(frame, :hair), dots_of(frame, :skin))
-    real = mean_column(hair.filter(dot => dot.depth > -50))
-      - mean_column(skin.filter(dot => dot.depth > -50))
-    reflected = mean_column(hair.filter(dot => dot.depth < -50))
-      - mean_column(skin.filter(dot => dot.depth < -50))
+    real = mean_column(in_person(hair)) - mean_column(in_person(skin))
+    reflected = mean_column(in_mirror(hair)) - mean_column(in_mirror(skin))
     expect real * sign < 0 and reflected * sign > 0
   }
 }
@@ -29,9 +25,12 @@ test "he's happy until he sees it, and ends in tears" (seed: Int) {
   expect not dots_of(draw(victim, 11), :water).is_empty()
 }
 
-// The mirror stands at a depth of -50, with the reflection behind it. Marks are in front of him.
-fn is_cracked(frame: Canvas) -> Bool { dots_of(frame, :white).any(dot => -52 < dot.depth < -48) }
+// The crack is the only white at the mirror's own depth.
+fn is_cracked(frame: Canvas) -> Bool {
+  dots_of(frame, :white).any(dot => (dot.depth - frames.mirror_depth).abs() < 2)
+}
 
+// The mirror's rim is yellow too, but marks are in front of him.
 fn has_alarm(frame: Canvas) -> Bool { dots_of(frame, :yellow).any(dot => dot.depth > 0) }
 
 fn has_tears(frame: Canvas) -> Bool { not dots_of(frame, :water).is_empty() }
@@ -68,12 +67,12 @@ test "every second of a haircut cracks the mirror, from the first" {
 test "an uncut man preens all through the row, and so does his reflection" (seed: Int) {
   uncut = heads.without_moustache(seed, 0)
   row = List.filled_by(12, number => draw(uncut, number))
-  reflections = row.map(frame => dots_of(frame, :skin).filter(dot => dot.depth < -50))
+  reflections = row.map(frame => in_mirror(dots_of(frame, :skin)))
   for number, frame in row {
     look = act(uncut, number).face
     expect look.mouth == :smile and look.eyes != :popping and look.worry == 0
-    expect dots_of(frame, :nose).any(dot => dot.depth < -50)
-    expect dots_of(frame, :hair).any(dot => dot.depth < -50)
+    expect not in_mirror(dots_of(frame, :nose)).is_empty()
+    expect not in_mirror(dots_of(frame, :hair)).is_empty()
     if number == 0 { continue }
     expect difference(frame, row[number - 1]) > 20
     expect reflections[number] != reflections[number - 1]

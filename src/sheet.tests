@@ -1,7 +1,7 @@
 import ./balance { Lean }
 import ./canvas { Ink }
 import ./customer { Colours, Physique }
-import ./frames { difference, dots, dots_of, loose_hair, mean_column }
+import ./frames { difference, dots, dots_of, in_person, loose_hair, mean_column }
 import ./hair { Seconds }
 
 const walks: List<Row> = [:walk_down, :walk_left, :walk_right, :walk_up]
@@ -36,7 +36,7 @@ test "no hair floats free of him in any row" (seed: Int, cut: Seconds, number: F
   for row in Row.all {
     if row == :barber { continue }  // The hair there is on the ground.
     loose = loose_hair(frame(victim, row, number))
-    expect loose.filter(dot => dot.depth > -50) == []  // The mirror's rim may cut off a reflection.
+    expect in_person(loose) == []  // The mirror's rim may cut off a reflection.
   }
 }
 
@@ -171,7 +171,7 @@ test "moved 2 pixels a frame at a walk and 4 at a run, his feet don't skid" (
 
 // How far the top of a bald head is to the right of where he stands.
 fn crown_offset(drawn: Canvas) -> F64 {
-  scalp = dots_of(drawn, :stubble).filter(dot => dot.depth > -50)  // Not in the mirror.
+  scalp = in_person(dots_of(drawn, :stubble))
   mean_column(scalp.filter(dot => dot.row <= scalp[0].row + 1)) - 63.5
 }
 
