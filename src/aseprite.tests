@@ -58,14 +58,14 @@ test "the whole description, word for word" {
     + "'customer':<'seed':'9','cut':40,'name':'MR YILMAZ','style':'THE CHIMNEYS',"
     + "'verdict':'LISTS TO STARBOARD'>>>\n"
   victim = customer.visit(9, 40)
-  expect describe(made_up_atlas(), victim, "tower.ppm", background.slate) == as_json(expected)
+  expect describe(made_up_atlas(), victim, "tower.ppm", background.default) == as_json(expected)
   expect describe(made_up_atlas(), victim, "tower.ppm", Background { pixel: [0, 128, 255] })
     == as_json(expected).replace("#252d33", "#0080ff")
 }
 
 test "any picture's name and any seed read back" (image: Text, seed: Int) {
   description =
-    json.parse(describe(made_up_atlas(), customer.visit(seed, 0), image, background.slate))
+    json.parse(describe(made_up_atlas(), customer.visit(seed, 0), image, background.default))
   expect description.at("meta").at("image").text() == image
   expect description.at("meta").at("customer").at("seed").text() == "{seed}"
 }

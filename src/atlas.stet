@@ -46,12 +46,14 @@ spec fn is_in(box: Rect, x: Int, y: Int) -> Bool {
   box.x <= x < box.x + box.w and box.y <= y < box.y + box.h
 }
 
-// The cell has only background outside the box, and the sprite reaches all four of its sides.
+// The cell has only slate outside the box, and the sprite reaches all four of its sides.
 spec fn is_trimmed_to(box: Rect, sheet: Picture, cell: Int) -> Bool {
   0 <= box.x < box.x + box.w <= 128
     and 0 <= box.y < box.y + box.h <= 104
     and every y in 0..104 {
-      every x in 0..128 { is_in(box, x, y) or chalk.is_key(in_cell(sheet, cell, x, y)) }
+      every x in 0..128 {
+        is_in(box, x, y) or chalk.is_slate(in_cell(sheet, cell, x, y))
+      }
     }
     and is_column_used(sheet, cell, box.x)
     and is_column_used(sheet, cell, box.x + box.w - 1)
@@ -60,11 +62,11 @@ spec fn is_trimmed_to(box: Rect, sheet: Picture, cell: Int) -> Bool {
 }
 
 spec fn is_column_used(sheet: Picture, cell: Int, x: Int) -> Bool {
-  any y in 0..104 { not chalk.is_key(in_cell(sheet, cell, x, y)) }
+  any y in 0..104 { not chalk.is_slate(in_cell(sheet, cell, x, y)) }
 }
 
 spec fn is_line_used(sheet: Picture, cell: Int, y: Int) -> Bool {
-  any x in 0..128 { not chalk.is_key(in_cell(sheet, cell, x, y)) }
+  any x in 0..128 { not chalk.is_slate(in_cell(sheet, cell, x, y)) }
 }
 
 // The place on the page has just what the box in the cell has, the same way up.
@@ -79,7 +81,7 @@ spec fn is_copied(box: Rect, sheet: Picture, cell: Int, place: Rect, page: Pictu
 spec fn is_blank_around(places: [Rect], page: Picture) -> Bool {
   every y in 0..page.height {
     every x in 0..page.width {
-      chalk.is_key(page.at(x, y)) or any place in places { is_in(place, x, y) }
+      chalk.is_slate(page.at(x, y)) or any place in places { is_in(place, x, y) }
     }
   }
 }
@@ -95,7 +97,6 @@ fn trim(sheet: Picture, cell: Int) -> Rect {
   claim is_trimmed_to(result, sheet, cell)
 
   (left, top) = corner_of(cell)
-  background = picture.to_pixel(chalk.slate)
   var first_x = canvas.width, first_y = canvas.height, last_x = -1, last_y = -1
   for y in 0..canvas.height {
     for x in 0..canvas.width {
@@ -107,7 +108,7 @@ fn trim(sheet: Picture, cell: Int) -> Rect {
           and is_line_used(sheet, cell, first_y)
           and is_line_used(sheet, cell, last_y))
 
-      if sheet.at(left + x, top + y) == background { continue }
+      if sheet.at(left + x, top + y) == chalk.slate_pixel { continue }
       (first_x, last_x) = (min(first_x, x), max(last_x, x))
       (first_y, last_y) = (min(first_y, y), max(last_y, y))
     }
@@ -129,7 +130,7 @@ fn paste(edit page: Picture, place: Rect, sheet: Picture, left: Int, top: Int) {
     for x in 0..place.w {
       invariant is_pasted_up_to(x, y, page, old page, place, sheet, left, top)
 
-      page.put(place.x + x, place.y + y, sheet.at(left + x, top + y))
+      page.put_pixel(place.x + x, place.y + y, sheet.at(left + x, top + y))
     }
   }
 }

@@ -6,12 +6,12 @@ fn bare_sheet(seed: Int, cut: Seconds) -> Picture { sheet.draw(customer.visit(se
 
 test "a box takes in every pixel, even a stray one or one in a corner of its cell" {
   var bare = Picture(12 * 128, 2 * 104, chalk.slate)
-  bare.set(128 + 5, 104 + 70, chalk.white)
+  bare.put_shade(128 + 5, 104 + 70, chalk.white)
   expect trim(bare, 13) == Rect { x: 5, y: 70, w: 1, h: 1 }
-  bare.set(128 + 90, 104 + 7, chalk.white)
+  bare.put_shade(128 + 90, 104 + 7, chalk.white)
   expect trim(bare, 13) == Rect { x: 5, y: 7, w: 86, h: 64 }
-  bare.set(0, 103, chalk.white)
-  bare.set(127, 0, chalk.white)
+  bare.put_shade(0, 103, chalk.white)
+  bare.put_shade(127, 0, chalk.white)
   expect trim(bare, 0) == Rect { x: 0, y: 0, w: 128, h: 104 }
 }
 
@@ -41,8 +41,8 @@ test "moving each frame back to its cell rebuilds the sheet, and leaves the atla
     for y in 0..place.h {
       for x in 0..place.w {
         pixel = page.at(place.x + x, place.y + y)
-        rebuilt.put(cell % 12 * 128 + box.x + x, cell / 12 * 104 + box.y + y, pixel)
-        page.set(place.x + x, place.y + y, chalk.slate)
+        rebuilt.put_pixel(cell % 12 * 128 + box.x + x, cell / 12 * 104 + box.y + y, pixel)
+        page.put_shade(place.x + x, place.y + y, chalk.slate)
       }
     }
   }

@@ -19,7 +19,8 @@ pub Background is FromText {
   }
 }
 
-pub const slate = Background { pixel: picture.to_pixel(chalk.slate) }
+// Without --background, the slate is left as it is.
+pub const default = Background { pixel: chalk.slate_pixel }
 
 // Paints the empty space of a bare sheet or an atlas.
 pub fn Background.paint(self, edit page: Picture) uses nothing {
@@ -31,23 +32,23 @@ pub fn Background.paint(self, edit page: Picture) uses nothing {
   // A game that takes this colour out removes all of the empty space, and none of him.
   claim every y in 0..page.height {
     every x in 0..page.width {
-      (page.at(x, y) == @pixel) == chalk.is_key((old page).at(x, y))
+      (page.at(x, y) == @pixel) == chalk.is_slate((old page).at(x, y))
     }
   }
 
-  if self == slate { return }
+  if @pixel == chalk.slate_pixel { return }
   for y in 0..page.height {
     for x in 0..page.width {
       invariant is_painted_up_to(x, y, page, old page, @pixel)
 
-      page.put(x, y, @painted(page.at(x, y)))
+      page.put_pixel(x, y, @painted(page.at(x, y)))
     }
   }
 }
 
 // What a pixel that was drawn on slate becomes, by README.md and NOTES.md.
 spec fn on_background(drawn: Pixel, colour: Pixel) -> Pixel {
-  if chalk.is_key(drawn) { return colour }
+  if chalk.is_slate(drawn) { return colour }
   if drawn != colour { return drawn }
   [drawn[0], drawn[1], if drawn[2] % 2 == 0 { drawn[2] + 1 } else { drawn[2] - 1 }]
 }
@@ -71,7 +72,7 @@ spec fn is_painted_up_to(
 // A game makes the background's colour transparent. So where his chalk has that very colour, it's
 // moved by one level of blue, which is too little to see.
 fn Background.painted(self, drawn: Pixel) -> Pixel {
-  if drawn == slate.pixel { return @pixel }
+  if drawn == chalk.slate_pixel { return @pixel }
   [red, green, blue] = drawn
   if drawn == @pixel { [red, green, blue ^ 1] } else { drawn }
 }

@@ -25,7 +25,7 @@ test "a colour is written in lower case after a #, and reads back" (colour: Back
 
 fn painted_row(pixels: [Pixel], background: Pixel) -> List<Pixel> {
   var page = Picture(pixels.size, 1, chalk.slate)
-  for x, pixel in pixels { page.put(x, 0, pixel) }
+  for x, pixel in pixels { page.put_pixel(x, 0, pixel) }
   Background { pixel: background }.paint(edit page)
   List.filled_by(pixels.size, x => page.at(x, 0))
 }

@@ -117,7 +117,7 @@ fn draw_clippers(edit frame: Canvas, grip: Place) {
   frame.line(
     Place.identity(),
     [vec3(47, 11, 4), vec3(45, 8, 4), vec3(47, 8, 4), vec3(45, 4, 4)],
-    :slate,
+    :charcoal,
   )
 }
 

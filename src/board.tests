@@ -17,7 +17,5 @@ test "the longest footer fits on the board" {
   victim.lean = Lean { left: -20, forward: 0 }
   var sheet = Picture(13 * 128, 104, chalk.slate)
   footer(edit sheet, 0, victim)
-  for y in 0..104 {
-    expect sheet.at(13 * 128 - 10, y) == picture.to_pixel(chalk.slate)
-  }
+  for y in 0..104 { expect sheet.at(13 * 128 - 10, y) == chalk.slate_pixel }
 }

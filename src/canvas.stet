@@ -19,7 +19,7 @@ pub type Ink =
   | hat
   | leather
   | white
-  | slate
+  | charcoal
   | red
   | yellow
   | water

@@ -4,16 +4,18 @@ import ./canvas { Canvas, Dab, Ink }
 import ./customer { Colours }
 import ./picture { Picture, Pixel, colour }
 
-// No sprite has a pixel of this colour, so a game can treat it as transparent.
+// Everything is drawn on this colour. No sprite has a pixel of it, so it marks the empty space,
+// which background.stet may later paint over.
 pub const slate = colour(0x252d33)
+pub const slate_pixel = picture.to_pixel(slate)
 
 pub const white = colour(0xf4f1e6)
 
-// Eyes and creases are darker than the slate, so that they don't turn into holes.
+// His eyes and mouth are darker than the slate, so that they aren't taken for empty space.
 const charcoal = colour(0x1a1e26)
 
-// README.md gives this colour to games. It's written out again so that the claims check `slate`.
-pub spec fn is_key(pixel: Pixel) -> Bool {
+// The numbers are README.md's, written out again so that the claims check `slate`.
+pub spec fn is_slate(pixel: Pixel) -> Bool {
   pixel[0] == 0x25 and pixel[1] == 0x2d and pixel[2] == 0x33
 }
 
@@ -27,7 +29,7 @@ pub fn draw(edit sheet: Picture, left: Size, top: Size, frame: Canvas, colours: 
       if frame.at(x - left, y - top) is none {
         sheet.at(x, y) == (old sheet).at(x, y)
       } else {
-        not is_key(sheet.at(x, y))
+        not is_slate(sheet.at(x, y))
       }
     }
   }
@@ -37,7 +39,7 @@ pub fn draw(edit sheet: Picture, left: Size, top: Size, frame: Canvas, colours: 
       invariant is_drawn_up_to(column, row, sheet, old sheet, left, top, frame)
 
       dab = frame.at(column, row) else continue
-      sheet.set(left + column, top + row, shade(frame, column, row, dab, colours))
+      sheet.put_shade(left + column, top + row, shade(frame, column, row, dab, colours))
     }
   }
 }
@@ -55,7 +57,7 @@ spec fn is_drawn_up_to(
     every x in 0..sheet.width {
       is_reached = y - top < row or (y - top == row and x - left < column)
       if is_reached and frame.at(x - left, y - top) is not none {
-        not is_key(sheet.at(x, y))
+        not is_slate(sheet.at(x, y))
       } else {
         sheet.at(x, y) == before.at(x, y)
       }
@@ -72,9 +74,9 @@ pub fn grain(x: Int, y: Int) -> F32 {
 
 // The grain depends on the place in the frame and not on the sheet, so that it doesn't flicker.
 fn shade(frame: Canvas, column: Int, row: Int, dab: Dab, colours: Colours) -> Rgb {
-  claim not is_key(picture.to_pixel(result))
+  claim not is_slate(picture.to_pixel(result))
 
-  if dab.ink == :slate { return charcoal }
+  if dab.ink == :charcoal { return charcoal }
   neighbours = [
     frame.at(column - 1, row),
     frame.at(column + 1, row),
@@ -115,7 +117,7 @@ fn stroke(stick: Rgb, cover: F32) -> Rgb {
 }
 
 pub fn stick_for(ink: Ink, colours: Colours, column: Int, row: Int) -> Rgb {
-  claim if ink != :slate { 0.2 <= result.g <= 1.01 }
+  claim if ink != :charcoal { 0.2 <= result.g <= 1.01 }
 
   match ink {
     :hair => colour(colours.hair)
@@ -130,7 +132,7 @@ pub fn stick_for(ink: Ink, colours: Colours, column: Int, row: Int) -> Rgb {
     :hat => colour(colours.hat)
     :leather => colour(0xc48f62)
     :white => white
-    :slate => charcoal
+    :charcoal => charcoal
     :red => colour(0xe8626a)
     :yellow => colour(0xf7e27a)
     :water => colour(0x8fd4f7)

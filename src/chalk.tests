@@ -12,7 +12,7 @@ test "a sprite's pixels are never the slate's colour, and no others change" {
   draw(edit sheet, 5, 3, frame, colours)
   for y in 0..sheet.height {
     for x in 0..sheet.width {
-      expect (sheet.at(x, y) == picture.to_pixel(slate)) == (frame.at(x - 5, y - 3) is none)
+      expect (sheet.at(x, y) == slate_pixel) == (frame.at(x - 5, y - 3) is none)
     }
   }
 }

@@ -40,7 +40,7 @@ pub fn on_face(x: F32, y: F32) -> Vec3 { vec3(x, y, (10.4 * 10.4 - x * x - y * y
 fn draw_eye(edit frame: Canvas, skull: Place, sign: F32, face: Face) {
   if face.eyes == :shut {
     lid = [on_face(sign * 2.2, 0.4), on_face(sign * 3.9, 1.6), on_face(sign * 5.6, 0.4)]
-    frame.line(skull, lid, :slate)
+    frame.line(skull, lid, :charcoal)
     return
   }
 
@@ -48,12 +48,12 @@ fn draw_eye(edit frame: Canvas, skull: Place, sign: F32, face: Face) {
   middle = vec3(sign * 3.6, 1, 8.2)
   looking = (vec3(0, 0, 1) + face.gaze * 0.5).normalize_or_zero()
   frame.ball(skull.transform_point(middle), radius, :white)
-  frame.ball(skull.transform_point(middle + looking * (radius - 0.3)), 1.05, :slate)
+  frame.ball(skull.transform_point(middle + looking * (radius - 0.3)), 1.05, :charcoal)
   brow = radius + 1.9
   frame.line(
     skull,
     [on_face(sign * 2, brow + face.worry * 0.8), on_face(sign * 5.8, brow - 0.4 - face.worry)],
-    :slate,
+    :charcoal,
   )
 }
 
@@ -62,9 +62,9 @@ fn draw_mouth(edit frame: Canvas, skull: Place, mouth: Mouth) {
     :flat => draw_lips(edit frame, skull, corners: -6, middle: -6)
     :smile => draw_lips(edit frame, skull, corners: -4.6, middle: -6.6)
     :frown => draw_lips(edit frame, skull, corners: -7, middle: -5.6)
-    :gasp => frame.line(skull, [vec3(0, -5.6, 7.2), vec3(0, -7.6, 6)], :slate, radius: 2.2)
+    :gasp => frame.line(skull, [vec3(0, -5.6, 7.2), vec3(0, -7.6, 6)], :charcoal, radius: 2.2)
     :gritted => {
-      frame.line(skull, [vec3(-3, -6, 7), vec3(0, -6, 7.5), vec3(3, -6, 7)], :slate, radius: 1.7)
+      frame.line(skull, [vec3(-3, -6, 7), vec3(0, -6, 7.5), vec3(3, -6, 7)], :charcoal, radius: 1.7)
       frame.line(skull, [vec3(-3, -6.3, 8.6), vec3(0, -6.3, 9.4), vec3(3, -6.3, 8.6)], :white, 0.7)
     }
   }
@@ -77,5 +77,5 @@ fn draw_lips(edit frame: Canvas, skull: Place, corners: F32, middle: F32) {
     on_face(1.5, middle),
     on_face(3.8, corners),
   ]
-  frame.line(skull, lips, :slate)
+  frame.line(skull, lips, :charcoal)
 }

@@ -29,7 +29,7 @@ pub fn line(edit sheet: Picture, from: Vec2, to: Vec2, thickness: Int, shade: Rg
     (left, top) = (nearest_int(point.x), nearest_int(point.y))
     for y in top..top + thickness {
       for x in left..left + thickness {
-        sheet.set(x, y, chalk.slate.mix(shade, 1 - 0.9 * chalk.grain(x, y).powi(2)))
+        sheet.put_shade(x, y, chalk.slate.mix(shade, 1 - 0.9 * chalk.grain(x, y).powi(2)))
       }
     }
   }

@@ -59,7 +59,7 @@ fn main() -> u8 {
   }
 
   victim = customer.visit(options.seed, options.cut)
-  colour = options.background else background.slate
+  colour = options.background else background.default
   if options.atlas is some(name) {
     if last_name(name.setting()).is_empty() {
       return refuse("--atlas needs a name for its files, which can't be empty or end in /")

@@ -20,7 +20,7 @@ fn expect_atlas(name: Str, seed: Int, cut: Seconds, image: Str) {
   victim = customer.visit(seed, cut)
   packed = atlas.pack(sheet.draw(victim, :bare))
   expect read_file_bytes("{name}.ppm") == packed.picture.ppm()
-  expect read_file("{name}.json") == aseprite.describe(packed, victim, image, background.slate)
+  expect read_file("{name}.json") == aseprite.describe(packed, victim, image, background.default)
 }
 
 // What a paint program would make of a saved picture of that size, and how many pixels it'd fill.

@@ -26,7 +26,8 @@ pub fn Picture.at(self, x: Int, y: Int) -> Pixel {
   @pixels[y * @width + x]
 }
 
-pub fn Picture.put(edit self, x: Int, y: Int, pixel: Pixel) {
+// Stores exactly these three bytes.
+pub fn Picture.put_pixel(edit self, x: Int, y: Int, pixel: Pixel) {
   require 0 <= x < @width, 0 <= y < @height
 
   claim @width == old @width and @height == old @height
@@ -39,12 +40,15 @@ pub fn Picture.put(edit self, x: Int, y: Int, pixel: Pixel) {
   @pixels[y * @width + x] = pixel
 }
 
-pub fn Picture.set(edit self, x: Int, y: Int, shade: Rgb) { @put(x, y, to_pixel(shade)) }
+// Stores the pixel that's nearest to a colour that has been mixed.
+pub fn Picture.put_shade(edit self, x: Int, y: Int, shade: Rgb) {
+  @put_pixel(x, y, to_pixel(shade))
+}
 
 // Rubs some colour into a pixel, from none at a `strength` of 0 to all of it at 1.
 pub fn Picture.rub(edit self, x: Int, y: Int, shade: Rgb, strength: F32) {
   [r, g, b] = @at(x, y)
-  @set(x, y, (rgb(F32(r), F32(g), F32(b)) / 255).mix(shade, strength))
+  @put_shade(x, y, (rgb(F32(r), F32(g), F32(b)) / 255).mix(shade, strength))
 }
 
 pub fn Picture.ppm(self) -> List<u8> {

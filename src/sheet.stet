@@ -87,7 +87,7 @@ spec fn is_bare_sheet(sheet: Picture, victim: Victim, cells_drawn: Int) -> Bool 
     every x in 0..12 * 128 {
       (row, number) = (y / 104, x / 128)
       is_empty = frame(victim, Row.all[row], number).at(x % 128, y % 104) is none
-      chalk.is_key(sheet.at(x, y)) == (is_empty or row * 12 + number >= cells_drawn)
+      chalk.is_slate(sheet.at(x, y)) == (is_empty or row * 12 + number >= cells_drawn)
     }
   }
 }

@@ -49,14 +49,13 @@ test "the tip of a spike or a horn stays on as it's whipped, combed or shaken" {
 test "each cell of the sheet holds its own frame and nothing else" {
   victim = customer.visit(2, 40)
   sheet = draw(victim, :bare)
-  slate = picture.to_pixel(chalk.slate)
   expect (sheet.width, sheet.height) == (12 * 128, 16 * 104)
   for row in Row.all {
     for number in 0..12 {
       cell = frame(victim, row, number)
       for y in 0..104 {
         for x in 0..128 {
-          is_blank = sheet.at(number * 128 + x, Int(row) * 104 + y) == slate
+          is_blank = sheet.at(number * 128 + x, Int(row) * 104 + y) == chalk.slate_pixel
           expect is_blank == (cell.at(x, y) is none)
         }
       }
@@ -67,11 +66,10 @@ test "each cell of the sheet holds its own frame and nothing else" {
 test "the chalkboard has the same sprites in the same places" {
   victim = customer.visit(4, 40)
   (bare, chalkboard) = (draw(victim, :bare), draw(victim, :chalkboard))
-  slate = picture.to_pixel(chalk.slate)
   expect (chalkboard.width, chalkboard.height) == (13 * 128, 17 * 104)
   for y in 0..bare.height {
     for x in 0..bare.width {
-      if bare.at(x, y) != slate { expect chalkboard.at(x, y) == bare.at(x, y) }
+      if bare.at(x, y) != chalk.slate_pixel { expect chalkboard.at(x, y) == bare.at(x, y) }
     }
   }
 }
