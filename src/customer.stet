@@ -39,6 +39,8 @@ pub data Customer { name: Text, looks: Looks, style: Style, hairdo: Hairdo }
 
 pub data Victim { seed: Int, cut: Seconds, customer: Customer, haircut: Haircut, lean: Lean }
 
+pub fn Victim.is_uncut(self) -> Bool { @haircut.shaved.is_empty() }
+
 pub fn visit(seed: Int, cut: Seconds) -> Victim uses nothing {
   claim result.haircut.shaved + result.haircut.remaining == result.customer.hairdo.locks
   claim result.lean == balance.lean_under(result.haircut.remaining)

@@ -114,7 +114,7 @@ fn arm_swing(gait: Gait, side: Side, phase: F32, pull: Vec3) -> Vec3 {
 
 fn strain(victim: Victim, gait: Gait, lurch: F32) -> Face {
   pull = poses.pull_of(victim.lean)
-  if victim.haircut.shaved.is_empty() { return Face { mouth: :smile } }
+  if victim.is_uncut() { return Face { mouth: :smile } }
   if gait == :run { return Face { eyes: :popping, mouth: :gasp, worry: 1 } }
   if pull.length() < 0.3 { return Face { mouth: :frown, worry: 0.5 } }
   Face { mouth: if lurch > 0.4 { :gasp } else { :gritted }, gaze: vec3(pull.x, 0.5, 0), worry: 1 }

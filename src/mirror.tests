@@ -3,8 +3,10 @@ import ./hair { Seconds }
 import ./heads
 import ./posture
 
-// For animations.tests.
-pub fn pose_in(victim: Victim, number: FrameNumber) -> Pose { act(victim, number) }
+// For animations.tests too.
+pub fn pose_in(victim: Victim, number: FrameNumber) -> Pose {
+  act(victim, beat_at(victim.is_uncut(), number), number)
+}
 
 test "the mirror shows him the other way around" {
   for seed in 0..40 {
@@ -21,7 +23,7 @@ test "the mirror shows him the other way around" {
 
 test "he's happy until he sees it, and ends in tears" (seed: Int) {
   victim = customer.visit(seed, 40)
-  expect act(victim, 0).face.mouth == :smile and dots_of(draw(victim, 0), :water).is_empty()
+  expect pose_in(victim, 0).face.mouth == :smile and dots_of(draw(victim, 0), :water).is_empty()
   expect not dots_of(draw(victim, 11), :water).is_empty()
 }
 
@@ -40,7 +42,7 @@ test "an uncut man smiles at a whole mirror" {
   for number in 0..12 {
     frame = draw(uncut, number)
     expect not has_alarm(frame) and not is_cracked(frame) and not has_tears(frame)
-    expect act(uncut, number).face.mouth == :smile
+    expect pose_in(uncut, number).face.mouth == :smile
   }
 }
 
@@ -69,7 +71,7 @@ test "an uncut man preens all through the row, and so does his reflection" (seed
   row = List.filled_by(12, number => draw(uncut, number))
   reflections = row.map(frame => in_mirror(dots_of(frame, :skin)))
   for number, frame in row {
-    look = act(uncut, number).face
+    look = pose_in(uncut, number).face
     expect look.mouth == :smile and look.eyes != :popping and look.worry == 0
     expect not in_mirror(dots_of(frame, :nose)).is_empty()
     expect not in_mirror(dots_of(frame, :hair)).is_empty()
@@ -81,5 +83,5 @@ test "an uncut man preens all through the row, and so does his reflection" (seed
 
 test "an uncut man with a cockerel's tail has his head behind his hips" {
   uncut = customer.visit(23, 0)
-  for number in 0..12 { expect posture.spine(act(uncut, number)).z < -3 }
+  for number in 0..12 { expect posture.spine(pose_in(uncut, number)).z < -3 }
 }

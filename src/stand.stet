@@ -44,6 +44,6 @@ fn sway(victim: Victim, number: FrameNumber) -> Pose {
 
 fn mood(victim: Victim, number: FrameNumber) -> Face {
   eyes: face.Eyes = if number == blink_frame { :shut } else { :open }
-  if victim.haircut.shaved.is_empty() { return Face { eyes, mouth: :smile } }
+  if victim.is_uncut() { return Face { eyes, mouth: :smile } }
   Face { eyes, mouth: :frown, worry: 1 }
 }
