@@ -8,18 +8,16 @@ import ./face { Face }
 import ./figure
 import ./hair { Side }
 import ./pose as poses { Foot, Pose }
-import ./space { tip, yaw }
-
-// The side views are turned a little toward us, or a sideways lean wouldn't show in them.
-pub table Facing | degrees: F32 {
-  down           | 0
-  left           | -60
-  right          | 60
-  up             | 180
-}
+import ./space { Facing, tip, yaw }
 
 // `contact` is the part of the cycle that a foot spends on the ground, where it covers `stride`.
-// In the side views, the strides come to 2 pixels a frame at a walk and 4 at a run.
+//
+// His feet don't skid if that matches how far a game moves him meanwhile, which is the row's speed
+// in sheet.Row, times 12 frames, times `contact`. The side views face 60 degrees away from us, so
+// only sin(60) of a stride shows across the screen:
+//
+//     walk: 2 * 12 * 1/2 / sin(60) = 13.856
+//     run:  4 * 12 * 1/3 / sin(60) = 18.475
 pub table Gait | contact: F32 | stride: F32 | lift: F32 | stoop: F32 {
   walk         | 0.5          | 13.856      | 3         | 0
   run          | 0.33334      | 18.475      | 9         | 16
@@ -83,7 +81,7 @@ fn step(standing: Foot, gait: Gait, side: Side, phase: F32, pull: Vec3) -> Foot 
   swing = (phase - gait.contact) / (1 - gait.contact)
   arc = (F32(pi) * swing).sin()
   follow_through = gait.lift * 0.6 * (F32(tau) * swing).sin()
-  kick = lightness(side, pull)
+  kick = poses.lightness(side, pull)
   Foot {
     at: planted + vec3(
       F32(side.sign) * kick * 10 * arc,
@@ -93,9 +91,6 @@ fn step(standing: Foot, gait: Gait, side: Side, phase: F32, pull: Vec3) -> Foot 
     toes_up: standing.toes_up + arc * (swing - 0.6) * 70,
   }
 }
-
-// How much this side has to be flung out to balance the other, from 0 to 1.
-pub fn lightness(side: Side, pull: Vec3) -> F32 { max(-F32(side.sign) * pull.x, 0) }
 
 fn arm_swing(gait: Gait, side: Side, phase: F32, pull: Vec3) -> Vec3 {
   angle = F32(tau) * phase
@@ -109,7 +104,7 @@ fn arm_swing(gait: Gait, side: Side, phase: F32, pull: Vec3) -> Vec3 {
   flapping = vec3(13, 1 + (2 * angle).sin() * 4, 1)
   easy
     .mix(if pull.z < 0 { windmill } else { trailing }, pull.z * pull.z)
-    .mix(flapping, lightness(side, pull))
+    .mix(flapping, poses.lightness(side, pull))
 }
 
 fn strain(victim: Victim, gait: Gait, lurch: F32) -> Face {

@@ -5,6 +5,7 @@ import ./frames { Dot, dots_of, mean_column, mean_depth }
 import ./hair { Seconds }
 import ./posture
 import ./pose { FrameNumber }
+import ./sheet { Row }
 
 // For animations.tests too.
 pub fn pose_in(victim: Victim, gait: Gait, number: FrameNumber) -> Pose {
@@ -31,6 +32,12 @@ test "nothing jumps anywhere in the cycle, even where it starts again" (seed: In
       expect (point - next[j]).length() < 0.3
     }
   }
+}
+
+test "each stride follows from the speed that a game is given for its row" {
+  (gait, row) = each((Gait.walk, Row.walk_right), (Gait.run, Row.run_right))
+  across_screen = gait.stride * Facing.right.degrees.to_radians().sin()
+  expect (across_screen - F32(row.speed * 12) * gait.contact).abs() < 0.001
 }
 
 test "a planted foot slides back by whole pixels, the same each frame" (seed: Int, cut: Seconds) {

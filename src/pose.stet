@@ -29,6 +29,9 @@ pub fn pull_of(lean: Lean) -> Vec3 {
   vec3(F32(lean.left), 0, F32(lean.forward)) / F32(balance.max_degrees)
 }
 
+// How much this side has to be flung out to balance the other, from 0 to 1.
+pub fn lightness(side: Side, pull: Vec3) -> F32 { max(-F32(side.sign) * pull.x, 0) }
+
 // Stands with his hands at his sides. The pull bends his back, and bends his neck further.
 pub fn standing(physique: Physique, pull: Vec3) -> Pose {
   var pose = Pose {

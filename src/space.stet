@@ -10,6 +10,14 @@ pub type Place = rotations.Pose<F32>
 
 pub const origin = vec3(0, 0, 0)
 
+// The side views are turned a little toward us, or a sideways lean wouldn't show in them.
+pub table Facing | degrees: F32 {
+  down           | 0
+  left           | -60
+  right          | 60
+  up             | 180
+}
+
 // Turns the nose toward his left.
 pub fn yaw(degrees: F32) -> Turn { Turn.from_rotation_vector(vec3(0, degrees.to_radians(), 0)) }
 

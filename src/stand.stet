@@ -5,9 +5,9 @@ import ./canvas { Canvas }
 import ./customer { Victim }
 import ./face { Face }
 import ./figure
-import ./gait { Facing }
 import ./hair { Side }
 import ./pose as poses { FrameNumber, Pose, frame_count }
+import ./space { Facing }
 
 // How much of the pull he has given in to, in each frame. It takes eight frames to drag him over,
 // and he's back in four. None is below 0, which would take him past upright.
@@ -36,7 +36,7 @@ fn sway(victim: Victim, number: FrameNumber) -> Pose {
     turn = angle + F32(Int(side)) * F32(tau) / 4
     fidget = vec3(4 + turn.cos() * 1.5, turn.sin() * 1.5 - drop, 2 + turn.cos())
     flung_out = vec3(13, 1, 1)
-    pose.reach(side, fidget.mix(flung_out, gait.lightness(side, pull) * sag[number]))
+    pose.reach(side, fidget.mix(flung_out, poses.lightness(side, pull) * sag[number]))
   }
 
   pose

@@ -3,7 +3,6 @@ import ./customer { Physique }
 import ./frames { difference, dots_of }
 import ./hair { Seconds }
 import ./posture
-import ./space
 
 // For animations.tests.
 pub fn pose_in(victim: Victim, number: FrameNumber) -> Pose { sway(victim, number) }
