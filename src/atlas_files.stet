@@ -50,6 +50,18 @@ pub fn save(name: Setting, picture: [u8], description: [u8]) {
   }
 }
 
+pub fn can_name_files(name: Setting) -> Bool { not last_name(name.path_text()).is_empty() }
+
+// What the JSON calls the picture.
+pub fn picture_name(name: Setting) -> Text { last_name(picture_path(name).display()) }
+
+// What follows a path's folders, with the characters that were typed and not std's escapes.
+fn last_name(path: Str) -> Text {
+  typed = system.raw_name_bytes(path).utf8_lossy()
+  (before, after) = typed.cut_last('/')
+  after else before
+}
+
 fn picture_path(name: Setting) -> Path { "{name}.ppm" }
 
 fn json_path(name: Setting) -> Path { "{name}.json" }

@@ -7,7 +7,7 @@ import ./atlas_files
 import ./background { Background }
 import ./customer { Victim }
 import ./hair { Seconds }
-import ./sheet
+import ./sheet { Backdrop }
 
 // Draws a PPM sprite sheet of a barber's customer, with the hair that he had left when the power
 // went out. Its 16 rows show the mirror, his walks and runs, the comb-over, the hat, the barber,
@@ -58,28 +58,24 @@ fn main() -> u8 {
     return cli.report(e)
   }
 
-  victim = customer.visit(options.seed, options.cut)
-  colour = options.background else background.default
-  if options.atlas is some(name) {
-    if last_name(name.setting()).is_empty() {
-      return refuse("--atlas needs a name for its files, which can't be empty or end in /")
-    }
-
-    save_atlas(victim, name.setting(), colour) catch e {
-      return io.report(1, "half-a-haircut: {e}")
-    }
-
-    return 0
+  if options.atlas is some(name) and not atlas_files.can_name_files(name.setting()) {
+    return refuse("--atlas needs a name for its files, which can't be empty or end in /")
   }
 
-  if options.out is none and Terminal.is_terminal(:output) {
+  if options.atlas is none and options.out is none and Terminal.is_terminal(:output) {
     return refuse("the sheet is a picture, so name a file with -o")
   }
 
-  var page = sheet.draw(victim, if options.bare { :bare } else { :chalkboard })
-  if options.bare { colour.paint(edit page) }
-  file = page.ppm()
-  io.save_or_print(options.out?.path(), add => add(file)) catch e {
+  victim = customer.visit(options.seed, options.cut)
+  colour = options.background else background.default
+  {
+    if options.atlas is some(name) {
+      save_atlas(victim, name.setting(), colour)
+    } else {
+      backdrop: Backdrop = if options.bare { :bare } else { :chalkboard }
+      save_sheet(victim, options.out?.path(), backdrop, colour)
+    }
+  } catch e {
     return io.report(1, "half-a-haircut: {e}")
   }
 
@@ -88,6 +84,14 @@ fn main() -> u8 {
 
 fn refuse(reason: LogLine) -> u8 { cli.report(cli.invalid("half-a-haircut", reason)) }
 
+// Prints the sheet if there's no `out`.
+fn save_sheet(victim: Victim, out: Path?, backdrop: Backdrop, colour: Background) {
+  var page = sheet.draw(victim, backdrop)
+  if backdrop == :bare { colour.paint(edit page) }
+  file = page.ppm()
+  io.save_or_print(out, add => add(file))
+}
+
 fn save_atlas(victim: Victim, name: Setting, colour: Background) {
   claim never uses files except [atlas_files.save]
   claim before atlas_files.save(saved, _, _) { identical(saved, name) }
@@ -95,13 +99,6 @@ fn save_atlas(victim: Victim, name: Setting, colour: Background) {
 
   var packed = atlas.pack(sheet.draw(victim, :bare))
   colour.paint(edit packed.picture)
-  description = aseprite.describe(packed, victim, "{last_name(name)}.ppm", colour)
+  description = aseprite.describe(packed, victim, atlas_files.picture_name(name), colour)
   atlas_files.save(name, packed.picture.ppm(), description)
-}
-
-// What follows a path's folders, with the characters that were typed and not std's escapes.
-fn last_name(path: Setting) -> Text {
-  typed = system.raw_name_bytes(path.path_text()).utf8_lossy()
-  (before, after) = typed.cut_last('/')
-  after else before
 }
