@@ -90,6 +90,7 @@ fn wait_for_turn(name: Setting) -> io.Lock {
 
 // A game finds the old pair until step 3, then an empty JSON, and the new pair after step 5.
 fn replace_pair(name: Setting, picture: [u8], description: [u8]) {
+  // The same claim on `save` is proved from this one.
   claim was_saved(picture_path(name), picture) or with_draft never returned :put_in_place
 
   // 1. Write a draft of the JSON.

@@ -66,23 +66,21 @@ fn main() -> u8 {
     return refuse("the sheet is a picture, so name a file with -o")
   }
 
-  victim = customer.visit(options.seed, options.cut)
-  colour = options.background else background.default
-  {
-    if options.atlas is some(name) {
-      save_atlas(victim, name.setting(), colour)
-    } else {
-      backdrop: Backdrop = if options.bare { :bare } else { :chalkboard }
-      save_sheet(victim, options.out?.path(), backdrop, colour)
-    }
-  } catch e {
-    return io.report(1, "half-a-haircut: {e}")
-  }
-
+  save_as_asked(options) catch e { return io.report(1, "half-a-haircut: {e}") }
   0
 }
 
 fn refuse(reason: LogLine) -> u8 { cli.report(cli.invalid("half-a-haircut", reason)) }
+
+fn save_as_asked(options: Options) {
+  victim = customer.visit(options.seed, options.cut)
+  colour = options.background else background.default
+  if options.atlas is some(name) {
+    save_atlas(victim, name.setting(), colour)
+  } else {
+    save_sheet(victim, options.out?.path(), if options.bare { :bare } else { :chalkboard }, colour)
+  }
+}
 
 // Prints the sheet if there's no `out`.
 fn save_sheet(victim: Victim, out: Path?, backdrop: Backdrop, colour: Background) {
